@@ -1,0 +1,100 @@
+// Exact geometry, in whole ticks. Everything that's proved about the bead's route rests on this.
+
+pub const ticks_per_mm = 100
+
+pub type Coordinate = Int where 0 <= it <= 100_000
+pub data Point { x: Coordinate, y: Coordinate }
+pub data Segment { from: Point, to: Point }
+pub data Bounds { left: Coordinate, top: Coordinate, right: Coordinate, bottom: Coordinate }
+
+pub fn Segment.bounds(self) -> Bounds {
+  Bounds {
+    left: min(@from.x, @to.x),
+    top: min(@from.y, @to.y),
+    right: max(@from.x, @to.x),
+    bottom: max(@from.y, @to.y),
+  }
+}
+
+pub fn Bounds.is_clear_of(self, other: Bounds) -> Bool {
+  @right < other.left or other.right < @left or @bottom < other.top or other.bottom < @top
+}
+
+pub fn Bounds.holds(self, other: Bounds) -> Bool {
+  @left <= other.left and other.right <= @right and @top <= other.top and other.bottom <= @bottom
+}
+
+pub fn Bounds.joined(self, other: Bounds) -> Bounds {
+  Bounds {
+    left: min(@left, other.left),
+    top: min(@top, other.top),
+    right: max(@right, other.right),
+    bottom: max(@bottom, other.bottom),
+  }
+}
+
+// This is positive on one side of the segment's line, negative on the other, and zero on it.
+fn Segment.side_of(self, point: Point) -> Int {
+  (@to.x - @from.x) * (point.y - @from.y) - (@to.y - @from.y) * (point.x - @from.x)
+}
+
+fn Segment.has_to_one_side(self, other: Segment) -> Bool {
+  (first, second) = (@side_of(other.from), @side_of(other.to))
+  (first > 0 and second > 0) or (first < 0 and second < 0)
+}
+
+pub fn are_apart(a: Segment, b: Segment) -> Bool {
+  a.bounds().is_clear_of(b.bounds()) or a.has_to_one_side(b) or b.has_to_one_side(a)
+}
+
+// Whether a line that follows the segment can go on to `next` without stalling or retracing it.
+pub fn Segment.leads_on_to(self, next: Point) -> Bool {
+  onward = (@to.x - @from.x) * (next.x - @to.x) + (@to.y - @from.y) * (next.y - @to.y)
+  @side_of(next) != 0 or onward > 0
+}
+
+// The place that's `share` out of `whole` of the way along a segment, multiplied by `whole`.
+spec fn place(segment: Segment, share: Int, whole: Int) -> (Int, Int) {
+  (
+    segment.from.x * (whole - share) + segment.to.x * share,
+    segment.from.y * (whole - share) + segment.to.y * share,
+  )
+}
+
+// This is the harm that `are_apart` has to rule out, said without any of its arithmetic.
+pub proof fn segments_that_are_apart_share_no_place(
+  a: Segment,
+  b: Segment,
+  along_a: Int,
+  along_b: Int,
+  whole: Int,
+) {
+  require are_apart(a, b), whole > 0, 0 <= along_a <= whole, 0 <= along_b <= whole
+  claim place(a, along_a, whole) != place(b, along_b, whole)
+
+  stays_in_bounds(a, along_a, whole)
+  stays_in_bounds(b, along_b, whole)
+  if a.has_to_one_side(b) { never_reaches(a, b, along_a, along_b, whole) }
+  if b.has_to_one_side(a) { never_reaches(b, a, along_b, along_a, whole) }
+}
+
+proof fn stays_in_bounds(segment: Segment, share: Int, whole: Int) {
+  require 0 <= share <= whole
+  claim segment.bounds().left * whole
+    <= place(segment, share, whole).0
+    <= segment.bounds().right * whole
+  claim segment.bounds().top * whole
+    <= place(segment, share, whole).1
+    <= segment.bounds().bottom * whole
+}
+
+// A place on `b` is to the same side of `a` as both ends of `b` are, so it can't be on `a`.
+proof fn never_reaches(a: Segment, b: Segment, along_a: Int, along_b: Int, whole: Int) {
+  require a.has_to_one_side(b), whole > 0, 0 <= along_b <= whole
+  claim place(a, along_a, whole) != place(b, along_b, whole)
+
+  (on_a, on_b) = (place(a, along_a, whole), place(b, along_b, whole))
+  side = a.side_of(b.from) * (whole - along_b) + a.side_of(b.to) * along_b
+  prove side != 0
+  prove side == (a.to.x - a.from.x) * (on_b.1 - on_a.1) - (a.to.y - a.from.y) * (on_b.0 - on_a.0)
+}

@@ -1,0 +1,37 @@
+import ./shape { columns, rows }
+
+// The whole board, but for the one square in column 50 and row 40.
+fn pierced() -> Shape {
+  Shape { squares: List.filled_by(columns * rows, i => i != 40 * columns + 50) }
+}
+
+fn is_accepted(places: [(Int, Int)]) -> Bool {
+  Route.checked(places.map(((x, y)) => Point { x, y }), pierced()) is not none
+}
+
+test "a line needs two points, and may not stall or retrace its last step" {
+  expect not is_accepted([]) and not is_accepted([(5, 5)])
+  expect is_accepted([(5, 5), (9, 5)])
+  expect not is_accepted([(5, 5), (9, 5), (9, 5)])
+  expect not is_accepted([(5, 5), (9, 5), (7, 5)])
+}
+
+test "a line may not cross itself, or end where it began" {
+  expect is_accepted([(0, 0), (90, 0), (90, 90), (1, 1)])
+  expect not is_accepted([(0, 0), (90, 0), (90, 90), (0, 0)])
+  expect not is_accepted([(0, 9), (90, 9), (90, 90), (40, 0)])
+}
+
+test "a line may not jump a hole, or run off the board" {
+  expect is_accepted([(4000, 3999), (6000, 3999)])
+  expect not is_accepted([(4000, 4000), (6000, 4000)])
+  expect is_accepted([(29_000, 50), (29_999, 50)])
+  expect not is_accepted([(29_000, 50), (30_000, 50)])
+}
+
+test "a crossing is found however long ago the line passed that way" {
+  crossed = each(0, 63, 64, 127, 128, 190)
+  road = List.filled_by(200, i => (i * 10, 100)) + [(1990, 200), (crossed * 10 + 5, 200)]
+  expect is_accepted(road + [(crossed * 10 + 5, 101)])
+  expect not is_accepted(road + [(crossed * 10 + 5, 99)])
+}

@@ -24,6 +24,11 @@ pub fn Field.filled(value: F32) -> Field { Field { values: List.filled(cell_coun
 
 pub fn center_of(cell: Int) -> Vec2 { vec2(F32(cell % columns) + 0.5, F32(cell / columns) + 0.5) }
 
+pub fn cell_at(place: Vec2) -> Int {
+  row = place.y.floor().to_int_clamped(0, rows - 1)
+  row * columns + place.x.floor().to_int_clamped(0, columns - 1)
+}
+
 pub fn is_on_border(cell: Int) -> Bool {
   column = cell % columns
   cell < columns or cell >= cell_count - columns or column == 0 or column == columns - 1

@@ -1,0 +1,77 @@
+// Which part of the dough the bead can get into and back out of. Two passes side by side are as
+// wide as a coin whose radius is the bead's width, so that's wherever such a coin can slide from
+// the start.
+import shading { Vec2 }
+import ./contours
+import ./curve
+import ./field { Field, cell_count, center_of, flood }
+
+// `room` is how far each cell is inside the part that the coin sweeps. `stranded` has the cells of
+// the lobes that it can't get to, and `marks` has a place in each of those lobes.
+pub data Reach { room: Field, stranded: List<Bool>, marks: List<Vec2> }
+
+pub fn Reach.new(depths: Field, width: F32, start: Vec2) -> Reach {
+  var room = contours.distances(coin_centers(depths, width, start), width, field.board_size.y)
+  for edit value in room.values { value += width }
+
+  // A coin doesn't get into the tip of a corner either, so a lobe has to lead well away from it.
+  far_cells = cells_where(cell => depths.values[cell] > 0 and room.values[cell] < -width)
+  stranded = flood(far_cells, cell => depths.values[cell] > 0 and room.values[cell] < -0.5)
+  Reach { room, stranded, marks: deepest_places(stranded, depths) }
+}
+
+// The depths, with every place that the coin can't slide to made too shallow for it.
+fn coin_centers(depths: Field, width: F32, start: Vec2) -> Field {
+  roomy = cells_where(cell => depths.values[cell] > width)
+  nearest = roomy.min_by(cell => (center_of(cell) - start).length_squared()) else return depths
+  is_joined = flood([nearest], cell => depths.values[cell] > width)
+  var centers = depths
+  for cell in roomy {
+    if not is_joined[cell] { centers.values[cell] = 0 }
+  }
+
+  centers
+}
+
+fn deepest_places(stranded: [Bool], depths: Field) -> List<Vec2> {
+  var unmarked = cells_where(cell => stranded[cell]), marks = List<Vec2>()
+  while unmarked.max_by(cell => depths.values[cell]) is some(deepest) {
+    marks.push(center_of(deepest))
+    is_in_lobe = flood([deepest], cell => stranded[cell])
+    unmarked.retain(cell => not is_in_lobe[cell])
+  }
+
+  marks
+}
+
+fn cells_where(is_wanted: fn(Int) -> Bool) -> List<Int> {
+  var cells = List<Int>()
+  for cell in 0..cell_count {
+    if is_wanted(cell) { cells.push(cell) }
+  }
+
+  cells
+}
+
+// While it's being planned, a line takes this many steps to go as far as the bead is wide.
+pub const steps_per_width = 3
+
+// The nested contours, a bead's width apart, from the outermost inward.
+pub fn Reach.rings(self, width: F32) -> List<List<Vec2>> {
+  // Each is drawn round a deeper contour, so that even a thin ring has space between its sides.
+  rounding = 0.3 * width
+  var rings = List<List<Vec2>>(), level = width / 2
+  loop {
+    deeper = contours.distances(@room, level + rounding, rounding + 1.5)
+    loops = contours.loops_at(deeper, -rounding)
+    if loops.is_empty() { return rings }
+    for places in loops {
+      // The bead can't turn tightly enough for a ring that's any shorter than this.
+      if curve.loop_length(places) > 2.7 * width {
+        rings.push(curve.respaced(places, width / steps_per_width))
+      }
+    }
+
+    level += width
+  }
+}

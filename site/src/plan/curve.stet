@@ -38,3 +38,11 @@ pub fn respaced(places: [Vec2], step: F32) -> List<Vec2> {
 pub fn share_along(place: Vec2, from: Vec2, to: Vec2) -> F32 {
   ((place - from).dot(to - from) / max((to - from).length_squared(), 1e-9)).clamp(0, 1)
 }
+
+pub fn distance_to_segment(place: Vec2, from: Vec2, to: Vec2) -> F32 {
+  (place - from.mix(to, share_along(place, from, to))).length()
+}
+
+pub fn nearest_index(places: [Vec2], spot: Vec2) -> Int? {
+  List.filled_by(places.size, i => i).min_by(i => (places[i] - spot).length_squared())
+}

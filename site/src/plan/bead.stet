@@ -1,0 +1,75 @@
+// A bead that's ready to pipe: a checked route, with how thick it is and how far along each knot
+// lies.
+import shading { Vec2, vec2 }
+import ../rules/route { Route }
+import ../rules/segment { Point, ticks_per_mm }
+import ./field { Field }
+import ./nearby { Nearby }
+import ./reach { steps_per_width }
+
+// The bead swells to fill the space beside it, up to a radius of this many of its usual widths.
+const fattest = 0.66
+
+// `heading` is a unit vector along the bead, and `distance` is in millimeters from its start.
+pub data Knot { place: Vec2, heading: Vec2, radius: F32, distance: F32 }
+
+pub type Bead { pub readonly knots: List<Knot> }
+
+pub fn Bead.new(route: Route, room: Field, width: F32) -> Bead {
+  places = route.points.map(point => vec2(to_mm(point.x), to_mm(point.y)))
+  radii = evened(clearances(places, room, width))
+  var knots = List<Knot>(), distance: F32 = 0
+  for i, place in places {
+    (before, after) = (places[max(i - 1, 0)], places[min(i + 1, places.size - 1)])
+    distance += (place - before).length()
+    knots.push(Knot {
+      place,
+      heading: (after - before).normalize_or_zero(),
+      radius: radii[i],
+      distance,
+    })
+  }
+
+  Bead { knots }
+}
+
+pub fn to_mm(ticks: Int) -> F32 { F32(ticks) / ticks_per_mm }
+pub fn to_ticks(mm: F32) -> Int { (mm * ticks_per_mm).round().to_int_clamped() }
+pub fn to_point(place: Vec2) -> Point { Point { x: to_ticks(place.x), y: to_ticks(place.y) } }
+
+// The largest radius at each place that keeps off the edge, and takes only its half of each gap.
+fn clearances(places: [Vec2], room: Field, width: F32) -> List<F32> {
+  nearby = Nearby(places, 2 * fattest * width)
+  List.filled_by(places.size, i => {
+    var radius = min(fattest * width, room.at(places[i]))
+    nearby.visit(places[i], other => {
+      if (other - i).abs() > steps_per_width + 1 {
+        radius = min(radius, (places[other] - places[i]).length() / 2)
+      }
+    })
+
+    // The passes come a little closer between their knots than at them.
+    radius * 0.96
+  })
+}
+
+// Takes the lumps out of the radii, without making any of them larger.
+fn evened(radii: [F32]) -> List<F32> {
+  last = radii.size - 1
+  least = List.filled_by(
+    radii.size,
+    i => min(radii[i], min(radii[max(i - 1, 0)], radii[min(i + 1, last)])),
+  )
+  List.filled_by(radii.size, i => (least[max(i - 1, 0)] + least[i] + least[min(i + 1, last)]) / 3)
+}
+
+// The whole bead's length, in ticks.
+pub fn Bead.length(self) -> Int { to_ticks(@knots[@knots.size - 1].distance) }
+
+// Where the nozzle is once it has piped this many ticks.
+pub fn Bead.place_at(self, ticks: Int) -> Vec2 {
+  distance = to_mm(ticks)
+  next = @knots.partition_point(knot => knot.distance <= distance).clamp(1, @knots.size - 1)
+  (from, to) = (@knots[next - 1], @knots[next])
+  from.place.mix(to.place, (distance - from.distance) / (to.distance - from.distance))
+}

@@ -1,0 +1,45 @@
+// Plans a bead for some dough: nests the rings, splices them, eases the line and has it checked.
+import shading { Vec2 }
+import ../rules/route { Route }
+import ./bead { Bead, to_point }
+import ./contours
+import ./curve
+import ./dough { Stroke }
+import ./field { Field }
+import ./reach { Reach, steps_per_width }
+import ./relax
+import ./splice { Joint }
+
+pub const easing_rounds = 90
+
+pub type Plan {
+  pub readonly width: F32,
+  pub readonly start: Vec2,
+  pub readonly depths: Field,
+  pub readonly reach: Reach,
+  pub readonly rings: List<List<Vec2>>,
+  pub readonly joints: List<Joint>,
+  pub readonly line: List<Vec2>,
+}
+
+pub fn Plan.new(strokes: [Stroke], width: F32, start: Vec2) -> Plan {
+  depths = contours.depths(dough.rolled_out(strokes))
+  reachable = Reach(depths, width, start)
+  rings = reachable.rings(width)
+  splice.Spliced { line, joints } = splice.spliced(rings, width, start)
+  Plan { width, start, depths, reach: reachable, rings, joints, line }
+}
+
+// The rounds are taken one at a time, so that they can be watched.
+pub fn Plan.ease(edit self) {
+  if not @line.is_empty() { @line = relax.relaxed(@line, @reach.room, @width) }
+}
+
+// Opens the loop at its nearest place to the start, so the bead ends just beside where it began.
+// This is none if there's no line, or if the line breaks a rule.
+pub fn Plan.bead(self) -> Bead? {
+  first = try curve.nearest_index(@line, @start)
+  points =
+    List.filled_by(@line.size + 1 - steps_per_width, i => to_point(curve.around(@line, first + i)))
+  Bead(try Route.checked(points, @depths.shape()), @reach.room, @width)
+}

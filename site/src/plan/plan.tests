@@ -1,0 +1,93 @@
+import random
+import shading { direction, vec2 }
+import ./dough { disk, patch, rope }
+import ./field
+import ./nearby { Nearby }
+
+// Strokes of every kind, thrown down anyhow, which leave slivers, specks, cusps and tight necks.
+fn scribbles(edit rng: random.Rng) -> List<Stroke> {
+  var strokes = List<Stroke>()
+  for i in 0..rng.between(2, 16) {
+    center = anywhere(edit rng)
+    places = List.filled_by(
+      rng.between(1, 7),
+      _ => center + direction(F32(rng.float()) * 7) * F32(rng.below(90)),
+    )
+    radius = 1.5 + F32(rng.float()).powi(3) * 50
+    stroke = if rng.chance(0.5) { patch(places, radius) } else { rope(places, radius, radius) }
+    strokes.push(if i > 0 and rng.chance(0.35) { stroke.cutting() } else { stroke })
+  }
+
+  strokes
+}
+
+fn anywhere(edit rng: random.Rng) -> Vec2 {
+  vec2(F32(rng.float()), F32(rng.float())) * field.board_size
+}
+
+fn eased(strokes: [Stroke], width: F32, start: Vec2) -> Plan {
+  var plan = Plan(strokes, width, start)
+  for _ in 0..easing_rounds { plan.ease() }
+  plan
+}
+
+// The first thing that's wrong with the bead for this dough, judged from the finished bead alone.
+pub fn fault(strokes: [Stroke], width: F32, start: Vec2) -> Text? {
+  plan = eased(strokes, width, start)
+  if plan.depths.values.all(depth => depth <= width) { return none }
+  if plan.joints.size != plan.rings.size - 1 { return "a ring is left out" }
+  knots = (plan.bead() else return "the line is refused").knots
+  nearby = Nearby(knots.map(knot => knot.place), 3 * width)
+  for i, knot in knots {
+    if plan.depths.at(knot.place) < knot.radius {
+      return "it overhangs at {knot.place.x}, {knot.place.y}"
+    }
+
+    if plan.reach.stranded[field.cell_at(knot.place)] { return "it enters a marked lobe" }
+    if knot.radius < 0.2 * width { return "it's pinched at {knot.place.x}, {knot.place.y}" }
+    var overlaps = false
+    nearby.visit(knot.place, other => {
+      gap = (knots[other].place - knot.place).length() - knots[other].radius - knot.radius
+      if other > i + 4 and gap < 0 { overlaps = true }
+    })
+
+    if overlaps { return "two passes overlap" }
+  }
+
+  for cell, depth in plan.depths.values {
+    if depth < width or plan.reach.stranded[cell] { continue }
+    var gap = 3 * width
+    nearby.visit(field.center_of(cell), i => {
+      gap = min(gap, (knots[i].place - field.center_of(cell)).length() - knots[i].radius)
+    })
+
+    if gap > width { return "it misses cell {cell}" }
+  }
+
+  none
+}
+
+fn fault_in_scribbles(seed: Int) -> Text? {
+  var rng = random.new(seed)
+  widths: [F32; 3] = [3.5, 5, 7]
+  strokes = scribbles(edit rng)
+  fault(strokes, widths[seed % 3], anywhere(edit rng))
+}
+
+test "any scribble gets a bead that fills all of it that isn't marked" {
+  set_time_limit(120s)
+  expect fault_in_scribbles(each(0..24)) is none
+}
+
+test "the bead begins by the start, even in the middle, and ends a width from there" {
+  start = each(vec2(100, 100), vec2(113, 91), vec2(100, 128))
+  made = eased([disk(vec2(100, 100), 30)], 5, start).bead() else panic("no bead")
+  expect (made.place_at(0) - start).length() < 4
+  expect 3 < (made.place_at(made.length()) - made.place_at(0)).length() < 5.5
+}
+
+test "the smallest dough that holds two passes gets a bead, and any smaller gets none" {
+  center = vec2(100.5, 100.5)
+  expect fault([disk(center, 5.1)], 5, center) is none
+  expect eased([disk(center, 4.9)], 5, center).bead() is none
+}

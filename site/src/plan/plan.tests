@@ -1,5 +1,6 @@
 import random
 import shading { direction, vec2 }
+import ../nozzle { Nozzle }
 import ./dough { disk, patch, rope }
 import ./field
 import ./nearby { Nearby }
@@ -69,14 +70,17 @@ pub fn fault(strokes: [Stroke], width: F32, start: Vec2) -> Text? {
 
 fn fault_in_scribbles(seed: Int) -> Text? {
   var rng = random.new(seed)
-  widths: [F32; 3] = [3.5, 5, 7]
   strokes = scribbles(edit rng)
-  fault(strokes, widths[seed % 3], anywhere(edit rng))
+  fault(strokes, Nozzle.all[seed % 3].width, anywhere(edit rng))
 }
 
 test "any scribble gets a bead that fills all of it that isn't marked" {
   set_time_limit(120s)
   expect fault_in_scribbles(each(0..24)) is none
+}
+
+test "a skewed gate to a tiny ring doesn't cross its own bridges" {
+  expect fault_in_scribbles(each(1153, 1544)) is none
 }
 
 test "the bead begins by the start, even in the middle, and ends a width from there" {

@@ -92,13 +92,25 @@ fn Web.best_gate(self, outer: Int, nearby: Nearby, longest_bridge: F32) -> Gate?
   var best: Gate? = none, shortest = longest_bridge
   nearby.visit(@places[outer], inner => {
     if @is_joined[@nodes[inner].ring] or not @can_cut(inner) { return }
-    gate = Gate { outer, inner, is_opposed: @gap(outer).dot(@gap(inner)) < 0 }
+    gate = @gate_between(outer, inner)
     [way_in, way_out] = @bridges(gate)
-    length = max(@span(way_in).length(), @span(way_out).length())
+    length = max(@span(way_in), @span(way_out))
     if length < shortest { (best, shortest) = (gate, length) }
   })
 
   best
+}
+
+// Of the two ways to pair the loose ends, the one that's shorter in all never crosses itself.
+fn Web.gate_between(self, outer: Int, inner: Int) -> Gate {
+  (aligned, opposed) =
+    (Gate { outer, inner, is_opposed: false }, Gate { outer, inner, is_opposed: true })
+  if @total_span(opposed) < @total_span(aligned) { opposed } else { aligned }
+}
+
+fn Web.total_span(self, gate: Gate) -> F32 {
+  [way_in, way_out] = @bridges(gate)
+  @span(way_in) + @span(way_out)
 }
 
 fn Web.across_gap(self, first: Int) -> Int {
@@ -107,9 +119,17 @@ fn Web.across_gap(self, first: Int) -> Int {
   node
 }
 
-fn Web.span(self, ends: (Int, Int)) -> Vec2 { @places[ends.1] - @places[ends.0] }
+fn Web.is_inside_gap(self, wanted: Int, first: Int) -> Bool {
+  var node = first
+  for _ in 1..steps_per_width {
+    node = @nodes[node].following
+    if node == wanted { return true }
+  }
 
-fn Web.gap(self, first: Int) -> Vec2 { @span((first, @across_gap(first))) }
+  false
+}
+
+fn Web.span(self, ends: (Int, Int)) -> F32 { (@places[ends.1] - @places[ends.0]).length() }
 
 // A gap can't overlap another, or be on a bend so sharp that its ends are pinched together.
 fn Web.can_cut(self, first: Int) -> Bool {
@@ -119,7 +139,7 @@ fn Web.can_cut(self, first: Int) -> Bool {
     node = @nodes[node].following
   }
 
-  @gap(first).length() > 0.6 * @width
+  @span((first, node)) > 0.6 * @width
 }
 
 fn Web.bridges(self, gate: Gate) -> [(Int, Int); 2] {
@@ -134,7 +154,8 @@ fn Web.is_clear(self, gate: Gate, nearby: Nearby) -> Bool {
   @bridges(gate).all(((from, to)) => {
     var obstacles = copy @bridge_places
     nearby.visit(@places[from].mix(@places[to], 0.5), node => {
-      if node != from and node != to { obstacles.push(@places[node]) }
+      is_dropped = @is_inside_gap(node, gate.outer) or @is_inside_gap(node, gate.inner)
+      if node != from and node != to and not is_dropped { obstacles.push(@places[node]) }
     })
 
     obstacles.all(place => curve.distance_to_segment(place, @places[from], @places[to]) > clearance)
@@ -149,7 +170,7 @@ fn Web.open(edit self, gate: Gate) {
     @nodes[from].tie_loose_end(to)
     @nodes[to].tie_loose_end(from)
     middle += (@places[from] + @places[to]) / 4
-    steps = (@span((from, to)).length() / @width * steps_per_width).round().to_int_clamped()
+    steps = (@span((from, to)) / @width * steps_per_width).round().to_int_clamped()
     for i in 1..steps {
       @bridge_places.push(@places[from].mix(@places[to], F32(i) / F32(steps)))
     }

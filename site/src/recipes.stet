@@ -1,0 +1,176 @@
+// Ready-made cookies. They're made of the same strokes that a person draws.
+import math { tau }
+import random
+import shading { Vec2, direction, vec2 }
+import ./plan/dough { Stroke, disk, patch, rope }
+import ./plan/field { board_size }
+import ./rules/bag { Flavor }
+
+pub table Recipe | label: Str {
+  butterfly      | "Butterfly"
+  gingerbread    | "Gingerbread"
+  lollipops      | "Lollipops"
+  octopus        | "Octopus"
+  heart          | "Heart"
+  oak_leaf       | "Oak leaf"
+  snowflake      | "Snowflake"
+  surprise       | "Surprise"
+}
+
+// The strokes are laid out around (0, 0), and then moved to the middle of the board.
+pub fn Recipe.strokes(self, edit rng: random.Rng) -> List<Stroke> {
+  strokes = match self {
+    :butterfly => butterfly()
+    :gingerbread => gingerbread()
+    :lollipops => lollipops()
+    :octopus => octopus()
+    :heart => [heart(6.6, vec2(0, -14)), heart(1.5, vec2(42, -38)).cutting()]
+    :oak_leaf => oak_leaf()
+    :snowflake => snowflake()
+    :surprise => rosette(edit rng)
+  }
+
+  moved(strokes, place => place + board_size / 2)
+}
+
+// The flavors that the bag is topped up with, in turn.
+pub fn Recipe.palette(self, edit rng: random.Rng) -> List<Flavor> {
+  match self {
+    :butterfly => [:rose, :vanilla, :sky, :violet, :lemon, :cherry]
+    :gingerbread => [:vanilla, :cherry, :vanilla, :mint]
+    :lollipops => [:cherry, :apricot, :lemon, :pistachio, :mint, :sky, :blueberry, :violet, :rose]
+    :octopus => [:violet, :rose, :apricot, :vanilla]
+    :heart => [:cherry, :rose, :vanilla]
+    :oak_leaf => [:pistachio, :lemon, :apricot, :cherry, :mint]
+    :snowflake => [:vanilla, :sky, :blueberry]
+    :surprise => rng.sample(Flavor.all, 4)
+  }
+}
+
+pub fn Recipe.next(self) -> Recipe { Recipe.all[(Int(self) + 1) % Recipe.all.size] }
+
+fn butterfly() -> List<Stroke> {
+  mirrored([
+    rope([vec2(14, -6), vec2(86, -46)], 14, 47),
+    rope([vec2(14, 22), vec2(66, 62)], 9, 36),
+    rope([vec2(0, -36), vec2(0, 72)], 14, 7.5),
+    disk(vec2(0, -50), 15),
+    rope([vec2(4, -58), vec2(9, -76), vec2(21, -91)], 2.5, 2),
+    disk(vec2(23, -93), 9),
+    disk(vec2(102, -57), 10).cutting(),
+    disk(vec2(76, 71), 6).cutting(),
+  ])
+}
+
+fn gingerbread() -> List<Stroke> {
+  mirrored([
+    disk(vec2(0, -66), 39),
+    rope([vec2(0, -6), vec2(0, 24)], 37, 39),
+    rope([vec2(16, -8), vec2(78, -20)], 20, 21),
+    rope([vec2(16, 34), vec2(44, 81)], 23, 24),
+    disk(vec2(14, -76), 5.5).cutting(),
+    rope([vec2(0, -51), vec2(6, -52), vec2(12, -55)], 3.6, 3.2).cutting(),
+    disk(vec2(0, -12), 5.5).cutting(),
+    disk(vec2(0, 18), 5.5).cutting(),
+  ])
+}
+
+// Each stick is wider than the last, so each nozzle reaches a different number of the heads.
+fn lollipops() -> List<Stroke> {
+  var strokes: List<Stroke> = [disk(vec2(0, 0), 38)]
+  for i in 0..7 {
+    head = direction(F32(i) * tau / 7 - 0.9) * vec2(100, 78)
+    half_neck = 2.6 + F32(i) * 1.45
+    strokes.extend([rope([vec2(0, 0), head], half_neck, half_neck), disk(head, 22 + F32(i) * 1.5)])
+  }
+
+  strokes + [disk(vec2(0, 0), 9).cutting()]
+}
+
+fn octopus() -> List<Stroke> {
+  mirrored([
+    rope([vec2(0, -56), vec2(0, -12)], 49, 38),
+    rope(curl(vec2(32, -8), 0.45, -4.2, 165), 15, 7),
+    rope(curl(vec2(26, 10), 0.9, -3.6, 150), 14, 7),
+    rope(curl(vec2(12, 16), 1.5, -3.4, 130), 13, 7),
+    disk(vec2(19, -36), 8).cutting(),
+  ])
+}
+
+// A line that sets off at `heading`, and turns ever faster until it has turned by `turn`.
+fn curl(from: Vec2, heading: F32, turn: F32, length: F32) -> List<Vec2> {
+  var places: List<Vec2> = [from]
+  for i in 0..40 {
+    places.push(places[i] + direction(heading + turn * (F32(i) / 40).pow(2.3)) * (length / 40))
+  }
+
+  places
+}
+
+fn heart(scale: F32, center: Vec2) -> Stroke {
+  outline = List.filled_by(120, i => {
+    t = F32(i) * tau / 120
+    height = 13 * t.cos() - 5 * (2 * t).cos() - 2 * (3 * t).cos() - (4 * t).cos()
+    center + vec2(16 * t.sin().powi(3), -height) * scale
+  })
+
+  patch(outline, scale + 1)
+}
+
+fn oak_leaf() -> List<Stroke> {
+  upright = mirrored([
+    rope([vec2(0, 132), vec2(0, 60)], 3, 5),
+    rope([vec2(0, 70), vec2(0, -20)], 12, 34),
+    rope([vec2(0, -20), vec2(0, -108)], 16, 23),
+    rope([vec2(0, 72), vec2(36, 57)], 9, 16),
+    rope([vec2(0, 42), vec2(60, 13)], 13, 22),
+    rope([vec2(0, 2), vec2(66, -42)], 14, 24),
+    rope([vec2(0, -36), vec2(44, -88)], 11, 18),
+  ])
+
+  moved(upright, place => place.rotate(direction(1.15)))
+}
+
+fn snowflake() -> List<Stroke> {
+  arm = mirrored([
+    disk(vec2(0, 0), 42),
+    rope([vec2(0, 0), vec2(0, 104)], 11, 10),
+    rope([vec2(0, 62), vec2(27, 84)], 9, 8),
+    rope([vec2(0, 0), vec2(0, 17)], 7, 3).cutting(),
+  ])
+
+  whirled(arm, 6, tau / 4)
+}
+
+fn rosette(edit rng: random.Rng) -> List<Stroke> {
+  petals = rng.between(4, 8)
+  tip_radius = F32(rng.between(130, 165)) / F32(petals + 1)
+  bend = F32(rng.between(-12, 12)) / 10
+  spine =
+    List.filled_by(21, i => direction(bend * F32(i) / 20) * ((106 - tip_radius) * F32(i) / 20))
+  hole = if rng.chance(0.5) {
+    disk(spine[20], tip_radius / 4)
+  } else {
+    disk(spine[0], F32(rng.between(6, 18)))
+  }
+
+  hub = disk(spine[0], F32(rng.between(32, 52)))
+  whirled(
+    [hub, rope(spine, 3, tip_radius * 0.7), disk(spine[20], tip_radius), hole.cutting()],
+    petals,
+    0,
+  )
+}
+
+fn moved(strokes: [Stroke], move: fn(Vec2) -> Vec2) -> List<Stroke> {
+  strokes.map(stroke => Stroke { ..stroke, places: stroke.places.map(move) })
+}
+
+fn mirrored(strokes: [Stroke]) -> List<Stroke> {
+  strokes.flat_map(stroke => moved([stroke], place => vec2(-place.x, place.y)) + [stroke])
+}
+
+fn whirled(strokes: [Stroke], copies: Int, first_angle: F32) -> List<Stroke> {
+  turns = List.filled_by(copies, i => direction(first_angle + F32(i) * tau / F32(copies)))
+  strokes.flat_map(stroke => turns.flat_map(turn => moved([stroke], place => place.rotate(turn))))
+}

@@ -10,7 +10,7 @@ import ./reach { Reach, steps_per_width }
 import ./relax
 import ./splice { Joint }
 
-pub const easing_rounds = 90
+pub const easing_rounds = 40
 
 pub type Plan {
   pub readonly width: F32,

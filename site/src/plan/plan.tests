@@ -83,6 +83,14 @@ test "a skewed gate to a tiny ring doesn't cross its own bridges" {
   expect fault_in_scribbles(each(1153, 1544)) is none
 }
 
+test "the outermost pass doesn't peel away from a stubby corner" {
+  expect fault_in_scribbles(each(329, 619, 1063, 1379)) is none
+}
+
+test "two hairpins that face each other across a neck aren't pinched together" {
+  expect fault_in_scribbles(355) is none
+}
+
 test "the bead begins by the start, even in the middle, and ends a width from there" {
   start = each(vec2(100, 100), vec2(113, 91), vec2(100, 128))
   made = eased([disk(vec2(100, 100), 30)], 5, start).bead() else panic("no bead")

@@ -1,53 +1,62 @@
 // Eases a spliced line, so that its gates melt into the spiral and its passes share the space
 // evenly.
-import shading { Vec2 }
+import shading { Vec2, mix, smoothstep }
 import ./curve { around }
 import ./field { Field }
 import ./nearby { Nearby }
 import ./reach { steps_per_width }
 
-// These distances are in bead widths. A pass doesn't notice space beyond `widest_space`.
-const widest_space = 0.9
-const nearest_to_edge = 0.44
+// A pass doesn't notice space beyond a circle whose radius is this many bead widths.
+const widest_space = 0.75
 
 // In one round, a place goes this much of the way to the middle of its space, and toward the middle
 // of its neighbors.
-const centering = 0.3
-const tension = 0.5
-const kept_bend = 0.75
+const centering = 0.32
+const tension = 0.6
 
 // One round of easing. Places only move into the larger of the spaces beside them, and by much less
 // than there is, so no pass jumps over another.
 pub fn relaxed(line: [Vec2], room: Field, width: F32) -> List<Vec2> {
-  nearby = Nearby(line, 2 * widest_space * width)
+  spaces = spaces_along(line, room, width)
+  pulls = spaces.map(space => space.to_middle())
   moved = List.filled_by(line.size, i => {
-    (before, after) = (around(line, i - 1), around(line, i + 1))
-    var space = Space((after - before).perpendicular().normalize_or_zero(), widest_space * width)
-    nearby.visit(line[i], other => {
-      if steps_per_width < (other - i).abs() < line.size - steps_per_width {
-        space.make_way_for(line[other] - line[i])
-      }
-    })
-
-    space.make_way_for(beyond_edge(line[i], room, width))
-    place = line[i] + straightening(line, i) + space.to_middle() * centering
-    kept_inside(place, room, nearest_to_edge * width)
+    place = line[i] + straightening(line, i, width) + shared_pull(pulls, i) * centering
+    held_to_edge(place, spaces[i], room, width)
   })
 
   curve.respaced(moved, width / steps_per_width)
 }
 
-// The edge pushes back as if there were another pass beyond it. Any error in its distance counts
-// double, so that the outermost pass follows the outline closely.
-fn beyond_edge(place: Vec2, room: Field, width: F32) -> Vec2 {
-  error = room.at(place) - width / 2
-  room.uphill(place) * (-2 * (width / 2 + 2 * error))
+fn spaces_along(line: [Vec2], room: Field, width: F32) -> List<Space> {
+  nearby = Nearby(line, 2 * widest_space * width)
+  List.filled_by(line.size, i => {
+    heading = (around(line, i + 1) - around(line, i - 1)).normalize_or_zero()
+    var space = Space(heading.perpendicular(), widest_space * width)
+    nearby.visit(line[i], other => {
+      is_another_pass = steps_per_width < (other - i).abs() < line.size - steps_per_width
+      if is_another_pass { space.make_way_for(line[other] - line[i]) }
+    })
+
+    // The edge acts as a mirror, as if there were another pass beyond it.
+    space.make_way_for(room.uphill(line[i]) * (-2 * room.at(line[i])))
+    space
+  })
 }
 
-// Plain tension would also pull the tips of the spirals back out of their lobes. So most of the
-// bend that's still there over a longer stretch is left alone.
-fn straightening(line: [Vec2], i: Int) -> Vec2 {
-  (bend(line, i, 1) - bend(line, i, steps_per_width) * kept_bend) * tension
+// Neighbors share their pulls, or else a corner would grow a spike into the space beyond it.
+fn shared_pull(pulls: [Vec2], i: Int) -> Vec2 {
+  var sum = Vec2.zero()
+  for offset in -2..=2 { sum += around(pulls, i + offset) * F32(3 - offset.abs()) }
+  sum / 9
+}
+
+// Plain tension would take out kinks, but would also pull every hairpin back and unwind the
+// spirals. So some of the bend over a longer stretch is given back, and the most where the line
+// doubles back.
+fn straightening(line: [Vec2], i: Int, width: F32) -> Vec2 {
+  chord = around(line, i + 2 * steps_per_width) - around(line, i - 2 * steps_per_width)
+  given_back = mix(1.7, 0.4, smoothstep(1.3 * width, 2.6 * width, chord.length()))
+  (bend(line, i, 1) - bend(line, i, steps_per_width) * given_back) * tension
 }
 
 fn bend(line: [Vec2], i: Int, steps: Int) -> Vec2 {
@@ -70,7 +79,11 @@ fn Space.make_way_for(edit self, offset: Vec2) {
 
 fn Space.to_middle(self) -> Vec2 { @rightward * (@right - @left) }
 
-fn kept_inside(place: Vec2, room: Field, margin: F32) -> Vec2 {
-  shortfall = margin - room.at(place)
-  if shortfall > 0 { place + room.uphill(place) * shortfall } else { place }
+// The outermost pass is held half a width from the edge, so that it neither spills over it nor
+// peels away from the corners. It's let go if holding it would press it against another pass.
+fn held_to_edge(place: Vec2, space: Space, room: Field, width: F32) -> Vec2 {
+  depth = room.at(place)
+  leeway = smoothstep(0.25 * width, 0.35 * width, min(space.left, space.right))
+  grip = if depth < width / 2 { 1 } else { smoothstep(0.85 * width, width / 2, depth) * leeway }
+  if grip > 0 { place + room.uphill(place) * ((width / 2 - depth) * grip) } else { place }
 }

@@ -1,0 +1,109 @@
+// The whole world: the cookie, the bag and the bead, and all that a person can do to them.
+// Nothing here uses the GPU.
+import random
+import shading { Vec2, vec2 }
+import extra/undo
+import ./nozzle { Nozzle }
+import ./piping { Piping, steps_per_second }
+import ./plan/dough { Stroke }
+import ./plan/plan { Plan }
+import ./recipes { Recipe }
+import ./rules/bag { Bag, Batch, Flavor }
+import ./rules/segment { ticks_per_mm }
+
+pub const ticks_per_cm = 10 * ticks_per_mm
+
+// Topping up keeps only this many batches waiting, so one that's loaded by hand soon comes out.
+const batches_in_hand = 3
+const admiring_steps = 8 * steps_per_second
+
+pub data Design { strokes: List<Stroke>, start: Vec2, nozzle: Nozzle }
+
+// `speed` is in centimeters a second. On a tour, each finished cookie makes way for the next
+// recipe. `cookie_number` changes whenever the piping starts over.
+pub type Kitchen {
+  pub readonly design: Design,
+  pub readonly history: undo.History<Design> = undo.History.new(),
+  pub readonly piping: Piping,
+  pub readonly bag: Bag = Bag(),
+  pub readonly cookie_number: Int = 0,
+  pub speed: Size = 15,
+  pub tops_up: Bool = true,
+  pub is_touring: Bool = true,
+  recipe: Recipe,
+  palette: List<Flavor>,
+  rng: random.Rng,
+}
+
+pub fn Kitchen.new(seed: Int) -> Kitchen {
+  var rng = random.new(seed)
+  recipe = Recipe.butterfly
+  design = Design { strokes: recipe.strokes(edit rng), start: vec2(150, 200), nozzle: :medium }
+  palette = recipe.palette(edit rng)
+  Kitchen { piping: design.begin_piping(), design, recipe, palette, rng }
+}
+
+fn Design.begin_piping(self) -> Piping { Piping(Plan(@strokes, @nozzle.width, @start)) }
+
+pub fn Kitchen.step(edit self) {
+  @piping.step(edit @bag, @speed * ticks_per_cm / steps_per_second)
+  if @tops_up and @piping.stage == :piping { @top_up() }
+  if @is_touring and @piping.stage == :finished and @piping.age >= admiring_steps {
+    @bake(@recipe.next())
+  }
+}
+
+// Loads the palette's flavors in turn, but no more than the bead needs.
+fn Kitchen.top_up(edit self) {
+  var needed = @piping.length() - @bag.loaded.sum(batch => batch.length)
+  while needed > 0 and @bag.loaded.size - @bag.finished < batches_in_hand {
+    flavor = @palette.remove(0)
+    length = min(@rng.between(14, 48) * ticks_per_cm, needed)
+    @bag.load(Batch { flavor, length })
+    @palette.push(flavor)
+    needed -= length
+  }
+}
+
+pub fn Kitchen.load(edit self, batch: Batch) { @bag.load(batch) }
+
+// Starts over with an empty bag, which only gets the colors that are loaded by hand.
+pub fn Kitchen.take_empty_bag(edit self) {
+  (@bag, @tops_up, @is_touring) = (Bag(), false, false)
+  @start_over()
+}
+
+pub fn Kitchen.start_over(edit self) {
+  @piping = @design.begin_piping()
+  @bag.begin_bead()
+  @cookie_number += 1
+}
+
+pub fn Kitchen.bake(edit self, recipe: Recipe) {
+  (@recipe, @palette) = (recipe, recipe.palette(edit @rng))
+  strokes = recipe.strokes(edit @rng)
+  @change_to(Design { ..@design, strokes })
+}
+
+pub fn Kitchen.fit(edit self, size: Nozzle) { @change_to(Design { ..@design, nozzle: size }) }
+
+pub fn Kitchen.start_at(edit self, start: Vec2) { @change_to(Design { ..@design, start }) }
+
+pub fn Kitchen.draw(edit self, stroke: Stroke) { @shape_by_hand(@design.strokes + [stroke]) }
+
+pub fn Kitchen.clear(edit self) { @shape_by_hand([]) }
+
+// This ends the tour, which would otherwise sweep the person's own cookie away.
+fn Kitchen.shape_by_hand(edit self, take strokes: List<Stroke>) {
+  @is_touring = false
+  @change_to(Design { ..@design, strokes })
+}
+
+fn Kitchen.change_to(edit self, take design: Design) {
+  @history.record(replace(edit @design, design))
+  @start_over()
+}
+
+pub fn Kitchen.undo(edit self) {
+  if @history.undo(edit @design) { @start_over() }
+}

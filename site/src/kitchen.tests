@@ -1,0 +1,66 @@
+import ./plan/dough { disk }
+import ./rules/bag { Stripe }
+
+const center = vec2(150, 115)
+
+pub fn with_small_cookie() -> Kitchen {
+  var kitchen = Kitchen(1)
+  kitchen.clear()
+  kitchen.draw(disk(center, 20))
+  kitchen
+}
+
+pub fn run(edit kitchen: Kitchen, seconds: Int) {
+  for _ in 0..seconds * steps_per_second { kitchen.step() }
+}
+
+test "topping up loads just enough to finish the bead" {
+  var kitchen = with_small_cookie()
+  run(edit kitchen, 8)
+  expect kitchen.piping.stage == :finished
+  expect kitchen.bag.piped == kitchen.piping.length() and kitchen.bag.is_empty()
+
+  // The cookie's area over the bead's width is 28 cm.
+  expect 24 * ticks_per_cm < kitchen.bag.piped < 31 * ticks_per_cm
+}
+
+test "the nozzle waits while the bag is empty, and goes on from the same place" {
+  var kitchen = with_small_cookie()
+  kitchen.take_empty_bag()
+  kitchen.load(Batch { flavor: :mint, length: 5001 })
+  run(edit kitchen, 8)
+  expect kitchen.piping.stage == :piping and kitchen.bag.piped == 5001
+
+  kitchen.load(Batch { flavor: :rose, length: 900 })
+  kitchen.step()
+  expect kitchen.bag.stripes()
+    == [Stripe { flavor: :mint, from: 0, to: 5001 }, Stripe { flavor: :rose, from: 5001, to: 5251 }]
+}
+
+test "what one cookie doesn't use comes out first on the next" {
+  var kitchen = with_small_cookie()
+  kitchen.load(Batch { flavor: :mint, length: 40_000 })
+  run(edit kitchen, 8)
+  used = kitchen.piping.length()
+  kitchen.bake(:heart)
+  expect kitchen.bag.waiting() == [Batch { flavor: :mint, length: 40_000 - used }]
+}
+
+test "a cookie that's drawn by hand stays, unless the tour is turned on again" {
+  var kitchen = with_small_cookie()
+  run(edit kitchen, 30)
+  expect kitchen.design.strokes == [disk(center, 20)]
+
+  kitchen.is_touring = true
+  kitchen.step()
+  expect kitchen.recipe == :gingerbread and kitchen.piping.stage == :tracing
+  kitchen.undo()
+  expect kitchen.design.strokes == [disk(center, 20)]
+}
+
+test "an empty board uses no icing" {
+  var kitchen = Kitchen(1)
+  kitchen.clear()
+  run(edit kitchen, 8)
+  expect kitchen.piping.stage == :no_room and kitchen.bag.loaded.is_empty()
+}

@@ -24,13 +24,13 @@ pub fn Recipe.strokes(self, edit rng: random.Rng) -> List<Stroke> {
     :gingerbread => gingerbread()
     :lollipops => lollipops()
     :octopus => octopus()
-    :heart => [heart(6.6, vec2(0, -14)), heart(1.5, vec2(42, -38)).cutting()]
+    :heart => [heart(6.6, vec2(0, -17)), heart(1.5, vec2(42, -38)).cutting()]
     :oak_leaf => oak_leaf()
     :snowflake => snowflake()
     :surprise => rosette(edit rng)
   }
 
-  moved(strokes, place => place + board_size / 2)
+  strokes.map(stroke => moved(stroke, place => place + board_size / 2))
 }
 
 // The flavors that the bag is topped up with, in turn.
@@ -128,7 +128,7 @@ fn oak_leaf() -> List<Stroke> {
     rope([vec2(0, -36), vec2(44, -88)], 11, 18),
   ])
 
-  moved(upright, place => place.rotate(direction(1.15)))
+  upright.map(stroke => moved(stroke, place => place.rotate(direction(1.15))))
 }
 
 fn snowflake() -> List<Stroke> {
@@ -162,15 +162,16 @@ fn rosette(edit rng: random.Rng) -> List<Stroke> {
   )
 }
 
-fn moved(strokes: [Stroke], move: fn(Vec2) -> Vec2) -> List<Stroke> {
-  strokes.map(stroke => Stroke { ..stroke, places: stroke.places.map(move) })
+fn moved(stroke: Stroke, move: fn(Vec2) -> Vec2) -> Stroke {
+  Stroke { ..stroke, places: stroke.places.map(move) }
 }
 
 fn mirrored(strokes: [Stroke]) -> List<Stroke> {
-  strokes.flat_map(stroke => moved([stroke], place => vec2(-place.x, place.y)) + [stroke])
+  flips = [vec2(-1, 1), vec2(1, 1)]
+  strokes.flat_map(stroke => flips.map(flip => moved(stroke, place => place * flip)))
 }
 
 fn whirled(strokes: [Stroke], copies: Int, first_angle: F32) -> List<Stroke> {
   turns = List.filled_by(copies, i => direction(first_angle + F32(i) * tau / F32(copies)))
-  strokes.flat_map(stroke => turns.flat_map(turn => moved([stroke], place => place.rotate(turn))))
+  strokes.flat_map(stroke => turns.map(turn => moved(stroke, place => place.rotate(turn))))
 }

@@ -34,13 +34,9 @@ pub fn respaced(places: [Vec2], step: F32) -> List<Vec2> {
   spaced
 }
 
-// How far along a segment its nearest point to `place` is, from 0 to 1.
-pub fn share_along(place: Vec2, from: Vec2, to: Vec2) -> F32 {
-  ((place - from).dot(to - from) / max((to - from).length_squared(), 1e-9)).clamp(0, 1)
-}
-
 pub fn distance_to_segment(place: Vec2, from: Vec2, to: Vec2) -> F32 {
-  (place - from.mix(to, share_along(place, from, to))).length()
+  share = (place - from).dot(to - from) / max((to - from).length_squared(), 1e-9)
+  (place - from.mix(to, share.clamp(0, 1))).length()
 }
 
 pub fn nearest_index(places: [Vec2], spot: Vec2) -> Int? {

@@ -60,11 +60,19 @@ fn Stroke.press_segment(self, edit dough: Field, first: Int, second: Int) {
   for row in row_at(low.y)..row_at(high.y) {
     for column in column_at(low.x)..column_at(high.x) {
       cell = row * columns + column
-      share = curve.share_along(center_of(cell), from, to)
+      share = deepest_share(center_of(cell) - from, to - from, to_radius - from_radius)
       distance = (center_of(cell) - from.mix(to, share)).length()
       @press(edit dough, cell, mix(from_radius, to_radius, share) - distance)
     }
   }
+}
+
+// A tapered segment is a row of disks. This says how far along it the one is that holds `offset`
+// most deeply, which is a little toward the wide end from the nearest.
+fn deepest_share(offset: Vec2, span: Vec2, widening: F32) -> F32 {
+  side_length = max(span.length_squared() - widening * widening, 1e-6).sqrt()
+  lean = span.cross(offset).abs() * widening / side_length
+  ((offset.dot(span) + lean) / max(span.length_squared(), 1e-6)).clamp(0, 1)
 }
 
 // Fills wherever the outline winds round, so one that overlaps itself leaves no accidental holes.

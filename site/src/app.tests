@@ -1,0 +1,53 @@
+import test_tabs { BrowserTab, TestColor, css, open_blank_tab, open_tab, wait }
+
+with test_tabs
+
+// The software GPU is slow, so it only draws when a test is about to look.
+fn open_kitchen() -> BrowserTab {
+  tab = open_blank_tab()
+  tab.add_gpu()
+  tab.resize(940, 500)
+  tab.visit("/")
+  tab.set_gpu_drawing(false)
+  wait(50ms)
+  tab
+}
+
+fn look(tab: BrowserTab) {
+  tab.set_gpu_drawing(true)
+  wait(35ms)
+  tab.set_gpu_drawing(false)
+}
+
+// Where a place on the board should be on the canvas, which shows at least 320 by 250 mm.
+fn on_canvas(tab: BrowserTab, x: F64, y: F64) -> (F64, F64) {
+  box = tab.bounding_box(css("canvas"))
+  scale = min(box.width / 320.0, box.height / 250.0)
+  (box.width / 2.0 + (x - 150.0) * scale, box.height / 2.0 + (y - 115.0) * scale)
+}
+
+fn color_at(tab: BrowserTab, x: F64, y: F64) -> TestColor {
+  (across, down) = on_canvas(tab, x, y)
+  tab.color_at(css("canvas"), across, down)
+}
+
+fn is_slate(color: TestColor) -> Bool { color.r < color.b < 110 }
+fn is_cloth(color: TestColor) -> Bool { color.r > 200 and color.b > 130 }
+
+fn is_cookie(color: TestColor) -> Bool {
+  150 < color.r < 230 and color.r > color.g + 35 and color.g > color.b + 35
+}
+
+test "the first screen has a butterfly with holes, on a slate, on a cloth" {
+  set_time_limit(120s)
+  tab = open_kitchen()
+  look(tab)
+  expect is_cloth(color_at(tab, -6.0, 100.0))
+  expect is_slate(color_at(tab, 150.0, 212.0))
+  expect is_cookie(color_at(tab, 64.0, 23.0))
+  expect is_slate(color_at(tab, 48.0, 58.0))
+}
+
+test "the page says so if there's no GPU" {
+  expect open_tab("/").is_visible("This page needs WebGPU.")
+}

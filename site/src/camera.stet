@@ -1,0 +1,15 @@
+// The part of the world that the picture shows.
+import shading { Camera2d, Vec2, vec2 }
+import ./plan/field { board_size }
+
+// This much of the cloth shows round the whole board, in millimeters.
+const surround = 10
+
+// `aspect` is the picture's width over its height.
+pub data Camera { center: Vec2 = board_size / 2, zoom: F32 = 1, aspect: F32 = 1 }
+
+pub fn Camera.rectangle(self) -> Camera2d {
+  needed = board_size + 2 * surround
+  size = vec2(@aspect, 1) * (max(needed.y, needed.x / @aspect) / @zoom)
+  Camera2d { top_left: @center - size / 2, size }
+}

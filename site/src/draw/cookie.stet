@@ -1,0 +1,62 @@
+// The cookie. Its flat top is the shape, and its baked side rolls off beyond that. Stranded lobes
+// are hatched with powdered sugar.
+import gpu
+import graphics { Grid }
+import shading { Rgb, Vec2, abs, fract, noise, saturate, smoothstep, srgb, vec2 }
+import ../plan/field { board_size }
+import ../plan/plan { Plan }
+import ../rules/shape { columns, rows }
+import ./light { coverage, shadow_slant }
+
+const side_width = 2
+const crumb = srgb(0xd59c58)
+const crust = srgb(0xa25e27)
+const sugar = srgb(0xfff8ee)
+
+pub data Sample { depth: F32, stranded: F32 }
+pub Sample is vector
+
+pub fn samples_of(plan: Plan) -> Grid<Sample> {
+  samples = List.filled_by(columns * rows, cell => {
+    Sample {
+      depth: plan.depths.values[cell],
+      stranded: if plan.reach.stranded[cell] { 1 } else { 0 },
+    }
+  })
+
+  var grid = Grid.filled(columns, rows, samples[0])
+  grid.cells = gpu.Buffer.of(samples)
+  grid
+}
+
+fn sample_at(samples: Grid<Sample>, place: Vec2) -> Sample {
+  samples.sample(place / board_size, (a, b, t) => a + (b - a) * t)
+}
+
+// The color at a place, once the cookie is laid over `ground`.
+pub fn laid_over(ground: Rgb, samples: Grid<Sample>, place: Vec2, pixel_size: F32) -> Rgb {
+  here = sample_at(samples, place)
+  if here.depth < -12 { return ground }
+  shadow = smoothstep(-7, 1, sample_at(samples, place - shadow_slant * 4).depth)
+  downhill = vec2(
+    sample_at(samples, place - vec2(1.5, 0)).depth - sample_at(samples, place + vec2(1.5, 0)).depth,
+    sample_at(samples, place - vec2(0, 1.5)).depth - sample_at(samples, place + vec2(0, 1.5)).depth,
+  ) / 3
+
+  normal = light.dome(downhill * saturate(-here.depth / side_width) * 0.9)
+  lit = surface(here, place) * (0.3 + light.diffuse(normal))
+  (ground * (1 - 0.8 * shadow)).mix(lit, coverage(here.depth + side_width, pixel_size))
+}
+
+fn surface(here: Sample, place: Vec2) -> Rgb {
+  browning = smoothstep(5, -side_width, here.depth) * 0.75 + noise(place * 0.11) * 0.25
+  relief = bumps(place + shadow_slant * 0.3) - bumps(place)
+  hatching = smoothstep(0.2, 0.1, abs(fract((place.x + place.y) / 4.5) - 0.5))
+  dusting =
+    here.stranded * smoothstep(0, 1, here.depth) * hatching * (0.35 + 0.5 * bumps(place * 3))
+  (crumb.mix(crust, browning) * (1 + relief * 0.55)).mix(sugar, dusting)
+}
+
+fn bumps(place: Vec2) -> F32 {
+  noise(place.rotate(vec2(0.6, 0.35))) * 0.6 + noise(place.rotate(vec2(1.1, -1.7))) * 0.4
+}

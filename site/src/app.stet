@@ -43,7 +43,7 @@ task play {
     graphics.resize_to_display(canvas)
     state.resize(F32(max(canvas.width, 1)) / F32(max(canvas.height, 1)))
     picture.catch_up(state.world)
-    picture.draw(canvas, state.lens)
+    picture.draw(canvas, state.world, state.lens, state.options)
   }
 }
 

@@ -51,3 +51,26 @@ test "the first screen has a butterfly with holes, on a slate, on a cloth" {
 test "the page says so if there's no GPU" {
   expect open_tab("/").is_visible("This page needs WebGPU.")
 }
+
+// The kitchen takes the same steps at this lower frame rate, and the test runs sooner.
+fn skip_ahead(tab: BrowserTab, time: Duration) {
+  tab.set_frame_rate(10)
+  wait(time)
+  tab.set_frame_rate(60)
+  wait(100ms)
+}
+
+fn is_rose(color: TestColor) -> Bool { color.r > 200 and color.r > color.b > color.g + 10 }
+
+test "left alone, it pipes the butterfly, and goes on after the GPU is lost" {
+  set_time_limit(240s)
+  tab = open_kitchen()
+  skip_ahead(tab, 4s)
+  tab.lose_gpu(missing_for: 1s)
+  skip_ahead(tab, 3s)
+  look(tab)
+
+  // The bead has gone round the foot of the right wing, but not yet the left.
+  expect is_rose(color_at(tab, 212.0, 212.8))
+  expect is_cookie(color_at(tab, 88.0, 211.0))
+}

@@ -52,13 +52,12 @@ pub fn Recipe.next(self) -> Recipe { Recipe.all[(Int(self) + 1) % Recipe.all.siz
 fn butterfly() -> List<Stroke> {
   mirrored([
     rope([vec2(14, -6), vec2(86, -46)], 14, 47),
-    rope([vec2(14, 22), vec2(66, 62)], 9, 36),
+    rope([vec2(14, 22), vec2(62, 58)], 10, 42),
     rope([vec2(0, -36), vec2(0, 72)], 14, 7.5),
     disk(vec2(0, -50), 15),
     rope([vec2(4, -58), vec2(9, -76), vec2(21, -91)], 2.5, 2),
     disk(vec2(23, -93), 9),
     disk(vec2(102, -57), 10).cutting(),
-    disk(vec2(76, 71), 6).cutting(),
   ])
 }
 

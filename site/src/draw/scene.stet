@@ -1,14 +1,22 @@
 // Draws the kitchen from the cloth upward. A scene keeps only copies of what's in the kitchen, so
 // it can be made again if the GPU is lost.
 import browser
-import graphics { Frame, Grid }
-import shading { black }
+import gpu
+import graphics { Frame, Grid, RenderPass }
+import shading { black, fract }
 import ../camera { Camera }
 import ../kitchen { Kitchen }
+import ../piping { Piping }
+import ../plan/bead { to_mm }
+import ./bands
 import ./cookie
+import ./icing { Finish, Piece }
 import ./tabletop
 
-pub type Scene { cookie_number: Int, dough: Grid<cookie.Sample> }
+// The choices that change only how things look.
+pub data Options { is_ridged: Bool = false }
+
+pub type Scene { cookie_number: Int, dough: Grid<cookie.Sample>, pieces: gpu.Buffer<Piece>? = none }
 
 pub fn Scene.new(kitchen: Kitchen) -> Scene {
   Scene { cookie_number: kitchen.cookie_number, dough: cookie.samples_of(kitchen.piping.plan) }
@@ -16,9 +24,18 @@ pub fn Scene.new(kitchen: Kitchen) -> Scene {
 
 pub fn Scene.catch_up(edit self, kitchen: Kitchen) {
   if @cookie_number != kitchen.cookie_number { self = Scene(kitchen) }
+  if @pieces is none and kitchen.piping.bead is some(ready) {
+    @pieces = gpu.Buffer.of(icing.pieces_of(ready))
+  }
 }
 
-pub fn Scene.draw(self, canvas: HTMLCanvasElement, camera: Camera) {
+pub fn Scene.draw(
+  self,
+  canvas: HTMLCanvasElement,
+  kitchen: Kitchen,
+  camera: Camera,
+  options: Options,
+) {
   frame = Frame.new(canvas)
   pixel_size = camera.rectangle().size.y / F32(frame.height)
   frame.render_to_screen(black, (edit pass) => {
@@ -27,5 +44,52 @@ pub fn Scene.draw(self, canvas: HTMLCanvasElement, camera: Camera) {
       place = pixel.position_2d()
       cookie.laid_over(tabletop.color_at(place, pixel_size), @dough, place, pixel_size)
     })
+
+    @draw_bead(edit pass, kitchen, options.is_ridged, pixel_size)
   })
+}
+
+fn Scene.draw_bead(
+  self,
+  edit pass: RenderPass,
+  kitchen: Kitchen,
+  is_ridged: Bool,
+  pixel_size: F32,
+) {
+  pieces = @pieces else return
+
+  // Stopping a tick short keeps the nozzle within the last piece, however the lengths were rounded.
+  finish = Finish {
+    piped: to_mm(kitchen.bag.piped - 1),
+    glint: glint(kitchen.piping),
+    is_ridged,
+    top_left: pass.camera.top_left,
+    pixel_size,
+  }
+
+  colors = gpu.Buffer.of(bands.on_cookie(kitchen.bag))
+  pass.draw_quads(
+    pieces,
+    :alpha,
+    piece => piece.guide_quad(),
+    (pixel, piece) => piece.guide_at(pixel, finish),
+  )
+  pass.draw_quads(
+    pieces,
+    :alpha,
+    piece => piece.quad(finish),
+    (pixel, piece) => piece.shadow_at(pixel, finish),
+  )
+  pass.draw_quads(
+    pieces,
+    :alpha,
+    piece => piece.quad(finish),
+    (pixel, piece) => piece.color_at(pixel, colors.items(), finish),
+  )
+}
+
+// A glint runs along a finished bead every few seconds, to show that it's all one line.
+fn glint(work: Piping) -> F32 {
+  lap = if work.stage == :finished { fract(work.seconds_in_stage() / 8) } else { 0 }
+  lap * (to_mm(work.length()) + 400) - 200
 }

@@ -1,0 +1,101 @@
+// The glossy bead. Each piece of it draws the wedge between its two knots, so the pieces meet
+// without a seam, and no pixel is shaded twice.
+import graphics { Fragment }
+import shading { Quad, Rgb, Rgba, Vec2, Vec3, exp, mix, rgb, saturate, sin, smoothstep, vec2, white }
+import ../plan/bead { Bead, Knot }
+import ./bands { Band }
+import ./light { coverage, shadow_slant }
+
+const shade = rgb(0.09, 0.025, 0.005)
+
+pub data Piece { from: Knot, to: Knot }
+
+// `piped` and `glint` are distances along the bead. A star tip leaves ridges.
+pub data Finish { piped: F32, glint: F32, is_ridged: Bool, top_left: Vec2, pixel_size: F32 }
+
+// A pixel's own position is rounded differently in each quad, which would leave pinholes between them.
+fn Finish.place_of(self, pixel: Fragment) -> Vec2 { @top_left + vec2(pixel.x, pixel.y) * @pixel_size }
+
+// Where a pixel is in relation to the bead. `offset` is from its center line.
+data Spot { offset: Vec2, heading: Vec2, radius: F32, distance: F32 }
+
+pub fn pieces_of(whole: Bead) -> List<Piece> {
+  List.filled_by(whole.knots.size - 1, i => Piece { from: whole.knots[i], to: whole.knots[i + 1] })
+}
+
+// This has room for the shadow too. A piece that hasn't been piped has no area.
+pub fn Piece.quad(self, finish: Finish) -> Quad {
+  Quad.stroke(
+    @from.place,
+    @to.place,
+    if @from.distance < finish.piped { @from.radius * 2 } else { 0 },
+  )
+}
+
+// The first piece and the one at the nozzle also draw what's beyond them, which rounds the ends.
+fn Piece.spot_at(self, place: Vec2, piped: F32) -> Spot? {
+  past_start = (place - @from.place).dot(@from.heading)
+  past_end = (place - @to.place).dot(@to.heading)
+  if (past_start < 0 and @from.distance > 0) or (past_end >= 0 and @to.distance < piped) {
+    return none
+  }
+
+  length = @to.distance - @from.distance
+  share =
+    min(saturate(past_start / max(past_start - past_end, 1e-5)), (piped - @from.distance) / length)
+  bow = (@from.heading - @to.heading) * (length * share * (1 - share) / 2)
+  Spot {
+    offset: place - @from.place.mix(@to.place, share) - bow,
+    heading: @from.heading.mix(@to.heading, share),
+    radius: mix(@from.radius, @to.radius, share),
+    distance: @from.distance + length * share,
+  }
+}
+
+pub fn Piece.shadow_at(self, pixel: Fragment, finish: Finish) -> Rgba? {
+  spot = try @spot_at(finish.place_of(pixel) - shadow_slant, finish.piped)
+  shade.with_alpha(0.8 * smoothstep(1.4, 0.8, spot.offset.length() / spot.radius))
+}
+
+pub fn Piece.color_at(self, pixel: Fragment, colors: [Band], finish: Finish) -> Rgba? {
+  spot = try @spot_at(finish.place_of(pixel), finish.piped)
+  inside = spot.radius - spot.offset.length()
+  if inside < -finish.pixel_size { return none }
+
+  normal = if finish.is_ridged {
+    spot.ridged_normal()
+  } else {
+    light.dome(spot.offset / spot.radius)
+  }
+
+  glint = exp(-((spot.distance - finish.glint) / 45).powi(2)) * normal.z.powi(3)
+  color = glossy(bands.find(colors, spot.distance).color, normal) + white * (glint * 0.7)
+  color.with_alpha(coverage(inside, finish.pixel_size))
+}
+
+// The ridges twist round the bead, like the strands of a rope.
+fn Spot.ridged_normal(self) -> Vec3 {
+  across = @heading.cross(@offset) / @radius
+  tilt = (@heading.perpendicular() + @heading * 0.5)
+    * sin(across * 5 + across.powi(3) * 2 + @distance * 1.2)
+  (light.dome(@offset / @radius) + Vec3.of(tilt * 0.5, 0)).normalize_or_zero()
+}
+
+// Light wanders about inside icing, so its shaded side is richer in color, and not just darker.
+pub fn glossy(color: Rgb, normal: Vec3) -> Rgb {
+  shaded = color * color.mix(rgb(1, 0.85, 0.75), 0.55) * 0.5
+  body = shaded.mix(color, light.diffuse(normal)) * (0.62 + 0.45 * normal.z)
+  mirroring = light.mirroring(normal)
+  highlight = smoothstep(0.955, 0.992, mirroring) * 0.75 + mirroring.powi(24) * 0.1
+  bounce =
+    smoothstep(0.6, 0.85, normal.xy().dot(shadow_slant) * 1.33) * smoothstep(0.15, 0.45, normal.z)
+  body + color.mix(white, 0.3) * (bounce * 0.16) + white * highlight
+}
+
+pub fn Piece.guide_quad(self) -> Quad { Quad.stroke(@from.place, @to.place, 1) }
+
+// The route ahead is scored lightly into the cookie.
+pub fn Piece.guide_at(self, pixel: Fragment, finish: Finish) -> Rgba? {
+  spot = try @spot_at(finish.place_of(pixel), @to.distance + 1)
+  shade.with_alpha(0.42 * coverage(0.2 - spot.offset.length(), finish.pixel_size))
+}

@@ -37,6 +37,18 @@ test "the nozzle waits while the bag is empty, and goes on from the same place" 
     == [Stripe { flavor: :mint, from: 0, to: 5001 }, Stripe { flavor: :rose, from: 5001, to: 5251 }]
 }
 
+test "the nozzle never jumps" {
+  var kitchen = with_small_cookie()
+  while kitchen.piping.stage != :piping { kitchen.step() }
+  while kitchen.piping.stage == :piping {
+    before = kitchen.piping.nozzle_at(kitchen.bag.piped)
+    kitchen.step()
+
+    // At 15 cm a second, a step is 2.5 mm.
+    expect (kitchen.piping.nozzle_at(kitchen.bag.piped) - before).length() < 2.501
+  }
+}
+
 test "what one cookie doesn't use comes out first on the next" {
   var kitchen = with_small_cookie()
   kitchen.load(Batch { flavor: :mint, length: 40_000 })

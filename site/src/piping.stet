@@ -1,7 +1,9 @@
 // The piping of one cookie, from tracing its rings to the last of the bead.
+import shading { Vec2 }
 import ./plan/bead { Bead }
 import ./plan/plan { Plan, easing_rounds }
 import ./rules/bag { Bag }
+import ./rules/segment { ticks_per_mm }
 
 pub const steps_per_second = 60
 pub const tracing_steps = 60
@@ -49,5 +51,23 @@ fn Piping.begin(edit self, stage: Stage) { (@stage, @age) = (stage, 0) }
 
 // The whole bead's length in ticks, or 0 until that's known.
 pub fn Piping.length(self) -> Int { @bead?.length() else 0 }
+
+// Where the nozzle is once it has piped this many ticks. Until there's a bead, it waits at the
+// start.
+pub fn Piping.nozzle_at(self, piped: Int) -> Vec2 {
+  ready = @bead else return @plan.first_place()
+  ready.place_at(piped.clamp(0, ready.length()))
+}
+
+// The decorator's hand follows the general drift of the bead, and not its every turn.
+pub fn Piping.hand_at(self, piped: Int) -> Vec2 {
+  if @bead is none { return @plan.first_place() }
+  var sum = Vec2.zero()
+  for i in -20..=20 {
+    sum += @nozzle_at(piped + i * min(6 * ticks_per_mm, piped / 20))
+  }
+
+  sum / 41
+}
 
 pub fn Piping.seconds_in_stage(self) -> F32 { F32(@age) / steps_per_second }

@@ -1,7 +1,9 @@
 // The glossy bead. Each piece of it draws the wedge between its two knots, so the pieces meet
 // without a seam, and no pixel is shaded twice.
 import graphics { Fragment }
-import shading { Quad, Rgb, Rgba, Vec2, Vec3, exp, mix, rgb, saturate, sin, smoothstep, vec2, white }
+import shading {
+  Quad, Rgb, Rgba, Vec2, Vec3, exp, mix, rgb, saturate, sin, smoothstep, vec2, white,
+}
 import ../plan/bead { Bead, Knot }
 import ./bands { Band }
 import ./light { coverage, shadow_slant }
@@ -13,8 +15,11 @@ pub data Piece { from: Knot, to: Knot }
 // `piped` and `glint` are distances along the bead. A star tip leaves ridges.
 pub data Finish { piped: F32, glint: F32, is_ridged: Bool, top_left: Vec2, pixel_size: F32 }
 
-// A pixel's own position is rounded differently in each quad, which would leave pinholes between them.
-fn Finish.place_of(self, pixel: Fragment) -> Vec2 { @top_left + vec2(pixel.x, pixel.y) * @pixel_size }
+// A pixel's own position is rounded differently in each quad, which would leave pinholes between
+// them.
+fn Finish.place_of(self, pixel: Fragment) -> Vec2 {
+  @top_left + vec2(pixel.x, pixel.y) * @pixel_size
+}
 
 // Where a pixel is in relation to the bead. `offset` is from its center line.
 data Spot { offset: Vec2, heading: Vec2, radius: F32, distance: F32 }

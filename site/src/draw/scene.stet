@@ -11,6 +11,7 @@ import ../plan/bead { to_mm }
 import ./bands
 import ./cookie
 import ./icing { Finish, Piece }
+import ./piping_bag
 import ./tabletop
 
 // The choices that change only how things look.
@@ -46,6 +47,7 @@ pub fn Scene.draw(
     })
 
     @draw_bead(edit pass, kitchen, options.is_ridged, pixel_size)
+    draw_bag(edit pass, kitchen, pixel_size)
   })
 }
 
@@ -85,6 +87,23 @@ fn Scene.draw_bead(
     :alpha,
     piece => piece.quad(finish),
     (pixel, piece) => piece.color_at(pixel, colors.items(), finish),
+  )
+}
+
+fn draw_bag(edit pass: RenderPass, kitchen: Kitchen, pixel_size: F32) {
+  pose = piping_bag.pose(kitchen.piping, kitchen.bag.piped) else return
+  contents = gpu.Buffer.of(bands.in_bag(kitchen.bag))
+  pass.draw_quads(
+    gpu.Buffer.of([pose.shadow()]),
+    :alpha,
+    it => it.quad(),
+    (pixel, it) => it.shadow_at(pixel),
+  )
+  pass.draw_quads(
+    gpu.Buffer.of([pose]),
+    :alpha,
+    it => it.quad(),
+    (pixel, it) => it.color_at(pixel, contents.items(), pixel_size),
   )
 }
 

@@ -35,6 +35,11 @@ pub fn Plan.ease(edit self) {
   if not @line.is_empty() { @line = relax.relaxed(@line, @reach.room, @width) }
 }
 
+// Where the bead would begin, if the line were eased no more.
+pub fn Plan.first_place(self) -> Vec2 {
+  curve.nearest_index(@line, @start).map(i => @line[i]) else @start
+}
+
 // Opens the loop at its nearest place to the start, so the bead ends just beside where it began.
 // This is none if there's no line, or if the line breaks a rule.
 pub fn Plan.bead(self) -> Bead? {

@@ -32,6 +32,7 @@ fn color_at(tab: BrowserTab, x: F64, y: F64) -> TestColor {
 }
 
 fn is_slate(color: TestColor) -> Bool { color.r < color.b < 110 }
+fn is_red(color: TestColor) -> Bool { color.r > 170 and color.g < 90 and color.b < 100 }
 fn is_cloth(color: TestColor) -> Bool { color.r > 200 and color.b > 130 }
 
 fn is_cookie(color: TestColor) -> Bool {
@@ -46,6 +47,9 @@ test "the first screen has a butterfly with holes, on a slate, on a cloth" {
   expect is_slate(color_at(tab, 150.0, 212.0))
   expect is_cookie(color_at(tab, 64.0, 23.0))
   expect is_slate(color_at(tab, 48.0, 58.0))
+
+  // Its feelers are too thin for two passes, so the knob on each has a red sign.
+  expect is_red(color_at(tab, 127.0, 24.0)) and is_red(color_at(tab, 173.0, 24.0))
 }
 
 test "the page says so if there's no GPU" {

@@ -42,7 +42,7 @@ pub fn Piping.step(edit self, edit icing: Bag, ticks: Size) {
 
 fn Piping.ease(edit self) {
   if @age % steps_per_round == 0 { @plan.ease() }
-  if @age < easing_rounds * steps_per_round { return }
+  if @plan.rounds < easing_rounds { return }
   @bead = @plan.bead()
   @begin(if @bead is none { :refused } else { :piping })
 }

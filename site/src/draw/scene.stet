@@ -12,19 +12,30 @@ import ./bands
 import ./cookie
 import ./icing { Finish, Piece }
 import ./piping_bag
+import ./plan_view { PlanView }
 import ./tabletop
 
 // The choices that change only how things look.
-pub data Options { is_ridged: Bool = false }
+pub data Options { is_ridged: Bool = false, shows_rings: Bool = false }
 
-pub type Scene { cookie_number: Int, dough: Grid<cookie.Sample>, pieces: gpu.Buffer<Piece>? = none }
+pub type Scene {
+  cookie_number: Int,
+  dough: Grid<cookie.Sample>,
+  plan: PlanView,
+  pieces: gpu.Buffer<Piece>? = none,
+}
 
 pub fn Scene.new(kitchen: Kitchen) -> Scene {
-  Scene { cookie_number: kitchen.cookie_number, dough: cookie.samples_of(kitchen.piping.plan) }
+  Scene {
+    cookie_number: kitchen.cookie_number,
+    dough: cookie.samples_of(kitchen.piping.plan),
+    plan: PlanView(kitchen.piping.plan),
+  }
 }
 
 pub fn Scene.catch_up(edit self, kitchen: Kitchen) {
   if @cookie_number != kitchen.cookie_number { self = Scene(kitchen) }
+  @plan.catch_up(kitchen.piping.plan)
   if @pieces is none and kitchen.piping.bead is some(ready) {
     @pieces = gpu.Buffer.of(icing.pieces_of(ready))
   }
@@ -46,8 +57,13 @@ pub fn Scene.draw(
       cookie.laid_over(tabletop.color_at(place, pixel_size), @dough, place, pixel_size)
     })
 
-    @draw_bead(edit pass, kitchen, options.is_ridged, pixel_size)
-    draw_bag(edit pass, kitchen, pixel_size)
+    if options.shows_rings {
+      @plan.draw_rings(edit pass, pixel_size)
+    } else {
+      @plan.draw_progress(edit pass, kitchen.piping, pixel_size)
+      @draw_bead(edit pass, kitchen, options.is_ridged, pixel_size)
+      draw_bag(edit pass, kitchen, pixel_size)
+    }
   })
 }
 

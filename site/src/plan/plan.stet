@@ -20,6 +20,7 @@ pub type Plan {
   pub readonly rings: List<List<Vec2>>,
   pub readonly joints: List<Joint>,
   pub readonly line: List<Vec2>,
+  pub readonly rounds: Int = 0,
 }
 
 pub fn Plan.new(strokes: [Stroke], width: F32, start: Vec2) -> Plan {
@@ -33,6 +34,19 @@ pub fn Plan.new(strokes: [Stroke], width: F32, start: Vec2) -> Plan {
 // The rounds are taken one at a time, so that they can be watched.
 pub fn Plan.ease(edit self) {
   if not @line.is_empty() { @line = relax.relaxed(@line, @reach.room, @width) }
+  @rounds += 1
+}
+
+// A number for each ring's lobe. New lobes begin wherever a ring leads on to several others.
+pub fn Plan.lobes(self) -> List<Int> {
+  var lobes = List.filled(@rings.size, 0), latest = 0
+  for joint in @joints {
+    is_fork = @joints.count(other => other.outer == joint.outer) > 1
+    if is_fork { latest += 1 }
+    lobes[joint.inner] = if is_fork { latest } else { lobes[joint.outer] }
+  }
+
+  lobes
 }
 
 // Where the bead would begin, if the line were eased no more.

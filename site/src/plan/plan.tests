@@ -91,6 +91,12 @@ test "two hairpins that face each other across a neck aren't pinched together" {
   expect fault_in_scribbles(355) is none
 }
 
+test "the rings in each end of a dumbbell make a lobe of their own" {
+  (left, right) = (vec2(80, 100), vec2(200, 101))
+  strokes = [disk(left, 17), disk(right, 17), rope([left, right], 6, 6)]
+  expect Plan(strokes, 5, vec2(0, 100)).lobes().sorted() == [0, 1, 1, 2, 2]
+}
+
 test "the bead begins by the start, even in the middle, and ends a width from there" {
   start = each(vec2(100, 100), vec2(113, 91), vec2(100, 128))
   made = eased([disk(vec2(100, 100), 30)], 5, start).bead() else panic("no bead")

@@ -5,7 +5,7 @@ html, body { margin: 0; height: 100%; overflow: hidden; }
 main { position: fixed; inset: 0; display: flex; color: #3d2a24; background: #fffaf2; }
 
 .stage { position: relative; flex: 1; min-width: 0; min-height: 0; background: #27333f; }
-canvas { position: absolute; inset: 0; width: 100%; height: 100%; touch-action: none; }
+canvas { position: absolute; inset: 0; width: 100%; height: 100%; touch-action: none; cursor: crosshair; }
 
 .caption {
   position: absolute;

@@ -2,6 +2,7 @@
 import browser
 import gpu
 import graphics
+import ./caption
 import ./draw/scene { Scene }
 import ./piping { steps_per_second }
 import ./state
@@ -43,7 +44,7 @@ task play {
     graphics.resize_to_display(canvas)
     state.resize(F32(max(canvas.width, 1)) / F32(max(canvas.height, 1)))
     picture.catch_up(state.world)
-    picture.draw(canvas, state.world, state.lens, state.options)
+    picture.draw(canvas, state.world, state.lens, state.options, state.drawing?.stroke())
   }
 }
 
@@ -52,10 +53,16 @@ view Page() {
     <div class="stage">
       <canvas
         role="img"
-        aria-label="A cookie on a slate, being filled with one unbroken bead of icing."
+        aria-label="A cookie on a slate, being filled with one unbroken bead of icing. Drag to draw, and tap to choose the start."
         on.mount={@screen = element}
+        on.pointerdown={state.press(event)}
+        on.pointermove={state.move(event)}
+        on.pointerup={state.lift(event)}
+        on.pointercancel={state.cancel(event)}
       ></canvas>
-      if @has_gpu == false { <p class="caption">"This page needs WebGPU."</p> }
+      <p class="caption">
+        if @has_gpu == false { "This page needs WebGPU." } else { {caption.of(state.world)} }
+      </p>
     </div>
   </main>
 }

@@ -78,3 +78,42 @@ test "left alone, it pipes the butterfly, and goes on after the GPU is lost" {
   expect is_rose(color_at(tab, 212.0, 212.8))
   expect is_cookie(color_at(tab, 88.0, 211.0))
 }
+
+fn point_at(tab: BrowserTab, x: F64, y: F64) {
+  (across, down) = on_canvas(tab, x, y)
+  tab.point_at(css("canvas"), across, down)
+}
+
+fn tap(tab: BrowserTab, x: F64, y: F64) {
+  point_at(tab, x, y)
+  tab.pointer_down()
+  tab.pointer_up()
+}
+
+// Drags most of the way round a circle, and leaves the pointer down.
+fn drag_round(tab: BrowserTab, x: F64, y: F64, radius: F64) {
+  point_at(tab, x + radius, y)
+  tab.pointer_down()
+  for i in 1..=20 {
+    point_at(tab, x + radius * (F64(i) * 0.3).cos(), y + radius * (F64(i) * 0.3).sin())
+  }
+}
+
+fn caption_of(tab: BrowserTab) -> Text { tab.texts(css(".caption"))[0] }
+
+test "a loop that's drawn becomes an island, and a tap on it moves the bead there" {
+  set_time_limit(240s)
+  tab = open_kitchen()
+  drag_round(tab, 24.0, 206.0, 13.0)
+  look(tab)
+  expect color_at(tab, 11.0, 206.0).r > 240 and color_at(tab, 24.0, 206.0).r < 120
+
+  tab.pointer_up()
+  look(tab)
+  expect is_red(color_at(tab, 24.0, 208.0))
+
+  tap(tab, 24.0, 206.0)
+  expect caption_of(tab) == "Tracing 3 contours…"
+  skip_ahead(tab, 5s)
+  expect caption_of(tab) == "One unbroken bead, 0.14 m long. 1 lobe is out of reach."
+}

@@ -13,3 +13,6 @@ pub fn Camera.rectangle(self) -> Camera2d {
   size = vec2(@aspect, 1) * (max(needed.y, needed.x / @aspect) / @zoom)
   Camera2d { top_left: @center - size / 2, size }
 }
+
+// The place that's shown at `uv`, which runs from (0, 0) to (1, 1) across the picture.
+pub fn Camera.place_at(self, uv: Vec2) -> Vec2 { @rectangle().top_left + @rectangle().size * uv }

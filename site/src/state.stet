@@ -1,12 +1,44 @@
 // What the page knows, and the ways in which its controls change that.
+import shading { Vec2, vec2 }
 import ./camera { Camera }
 import ./draw/scene { Options }
 import ./kitchen { Kitchen }
+import ./plan/dough { Effect }
+import ./sketch { Sketch }
 
 pub var world = Kitchen(Random.below(1_000_000))
 pub var lens = Camera {}
 pub var options = Options {}
+pub var tool = Effect.add
+pub var drawing: Sketch? = none
+var pointer_id = 0
 
 pub fn step() { @world.step() }
 
 pub fn resize(aspect: F32) { @lens.aspect = aspect }
+
+// The first pointer to go down has the slate until it lifts.
+pub fn press(event: PointerEvent) {
+  if @drawing is not none or event.button != 0 { return }
+  (@drawing, @pointer_id) = (Sketch(@tool, place_of(event)), event.id)
+  @world.is_touring = false
+}
+
+pub fn move(event: PointerEvent) {
+  place = place_of(event)
+  if event.id == @pointer_id and edit @drawing is some(line) { line.extend(place) }
+}
+
+pub fn lift(event: PointerEvent) {
+  if event.id != @pointer_id { return }
+  line = @drawing.take() else return
+  if line.stroke() is some(stroke) { @world.draw(stroke) } else { @world.start_at(line.last_place()) }
+}
+
+pub fn cancel(event: PointerEvent) {
+  if event.id == @pointer_id { @drawing = none }
+}
+
+fn place_of(event: PointerEvent) -> Vec2 {
+  @lens.place_at(vec2(F32(event.x / max(event.width, 1.0)), F32(event.y / max(event.height, 1.0))))
+}

@@ -3,6 +3,7 @@ import gpu
 import graphics { RenderPass }
 import shading { Quad, Rgb, Vec2, smoothstep, srgb, vec2, white }
 import ../plan/curve { around, distance_to_segment }
+import ../plan/dough { Stroke }
 import ../plan/plan { Plan }
 import ./light { coverage }
 
@@ -12,6 +13,7 @@ const lobe_colors = [
 ]
 
 const cocoa = srgb(0x4a210c)
+const raw_dough = srgb(0xffe2ad)
 const warning = srgb(0xd01f36)
 
 // A dash swells to its radius at the time `appears`, which runs from 0 to 1.
@@ -89,4 +91,11 @@ pub fn signs(layout: Plan) -> List<Dash> {
   }
 
   dashes
+}
+
+// The stroke that's being drawn. An outline shows where it will be closed.
+pub fn preview(stroke: Stroke) -> List<Dash> {
+  color = if stroke.effect == :add { raw_dough } else { warning }
+  count = if stroke.is_filled { stroke.places.size } else { stroke.places.size - 1 }
+  List.filled_by(count, i => Dash { from: stroke.places[i], to: around(stroke.places, i + 1), radius: 1.6, color })
 }

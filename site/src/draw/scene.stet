@@ -8,7 +8,9 @@ import ../camera { Camera }
 import ../kitchen { Kitchen }
 import ../piping { Piping }
 import ../plan/bead { to_mm }
+import ../plan/dough { Stroke }
 import ./bands
+import ./chalk
 import ./cookie
 import ./icing { Finish, Piece }
 import ./piping_bag
@@ -47,6 +49,7 @@ pub fn Scene.draw(
   kitchen: Kitchen,
   camera: Camera,
   options: Options,
+  unfinished: Stroke?,
 ) {
   frame = Frame.new(canvas)
   pixel_size = camera.rectangle().size.y / F32(frame.height)
@@ -64,6 +67,8 @@ pub fn Scene.draw(
       @draw_bead(edit pass, kitchen, options.is_ridged, pixel_size)
       draw_bag(edit pass, kitchen, pixel_size)
     }
+
+    if unfinished is some(stroke) { chalk.draw(edit pass, gpu.Buffer.of(chalk.preview(stroke)), pixel_size) }
   })
 }
 

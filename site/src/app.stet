@@ -4,6 +4,7 @@ import gpu
 import graphics
 import ./caption
 import ./draw/scene { Scene }
+import ./panel { Panel }
 import ./piping { steps_per_second }
 import ./state
 
@@ -64,5 +65,6 @@ view Page() {
         if @has_gpu == false { "This page needs WebGPU." } else { {caption.of(state.world)} }
       </p>
     </div>
+    <Panel/>
   </main>
 }

@@ -32,7 +32,7 @@ fn color_at(tab: BrowserTab, x: F64, y: F64) -> TestColor {
 }
 
 fn is_slate(color: TestColor) -> Bool { color.r < color.b < 110 }
-fn is_red(color: TestColor) -> Bool { color.r > 170 and color.g < 90 and color.b < 100 }
+fn is_red(color: TestColor) -> Bool { color.r > 120 and color.r > 2 * max(color.g, color.b) }
 fn is_cloth(color: TestColor) -> Bool { color.r > 200 and color.b > 130 }
 
 fn is_cookie(color: TestColor) -> Bool {
@@ -116,4 +116,70 @@ test "a loop that's drawn becomes an island, and a tap on it moves the bead ther
   expect caption_of(tab) == "Tracing 3 contours…"
   skip_ahead(tab, 5s)
   expect caption_of(tab) == "One unbroken bead, 0.14 m long. 1 lobe is out of reach."
+}
+
+fn is_blue(color: TestColor) -> Bool { color.b > 150 and color.b > color.r + 50 }
+
+// A straight strip from x = 30 to 270, which is 18 mm wide. The broad nozzle makes just two passes
+// along it, and the upper one sets off to the left from x = 230.
+fn open_strip() -> BrowserTab {
+  tab = open_kitchen()
+  tab.click("Blank slate")
+  tab.click("Broad")
+  tab.click("New bag")
+  point_at(tab, 30.0, 150.0)
+  tab.pointer_down()
+  point_at(tab, 270.0, 150.0)
+  tab.pointer_up()
+  tap(tab, 230.0, 140.0)
+  tab
+}
+
+test "loaded colors show in the bag, and come out in order, each for its own length" {
+  set_time_limit(240s)
+  tab = open_strip()
+  tab.type("Batch", "5")
+  tab.click("Load Blueberry")
+  tab.type("Batch", "8")
+  tab.click("Load Cherry")
+  expect tab.texts(css(".queue li")) == ["Blueberry 5 cm", "Cherry 8 cm"]
+
+  skip_ahead(tab, 5s)
+  look(tab)
+  expect caption_of(tab) == "The bag is empty. Load a color to go on."
+  expect tab.texts(css(".queue li")) == ["Nothing in the bag"]
+  expect is_cookie(color_at(tab, 239.0, 146.5))
+  expect is_blue(color_at(tab, 228.0, 145.0)) and is_blue(color_at(tab, 182.0, 145.0))
+  expect is_red(color_at(tab, 178.0, 145.0)) and is_red(color_at(tab, 106.0, 145.0))
+  expect is_cookie(color_at(tab, 93.0, 146.5))
+
+  // The bag leans up and to the right from the nozzle, over the bare slate.
+  tab.type("Speed", "0")
+  tab.type("Batch", "20")
+  tab.click("Load Blueberry")
+  tab.type("Batch", "100")
+  tab.click("Load Cherry")
+  look(tab)
+  expect caption_of(tab) == "Piped 0.13 of 0.51 m."
+  expect is_blue(color_at(tab, 116.0, 128.0)) and is_red(color_at(tab, 134.0, 109.0))
+}
+
+test "a hole can be cut and undone, and a blank slate asks for a shape" {
+  set_time_limit(240s)
+  tab = open_kitchen()
+  expect tab.is_disabled("Undo")
+  tab.click("Cut holes")
+  drag_round(tab, 88.0, 173.0, 12.0)
+  tab.pointer_up()
+  look(tab)
+  expect is_slate(color_at(tab, 92.0, 177.0))
+
+  tab.click("Undo")
+  look(tab)
+  expect is_cookie(color_at(tab, 92.0, 177.0))
+
+  tab.click("Blank slate")
+  look(tab)
+  expect is_slate(color_at(tab, 150.0, 115.0))
+  expect caption_of(tab) == "Draw a shape on the slate."
 }

@@ -3,7 +3,10 @@ import shading { Vec2, vec2 }
 import ./camera { Camera }
 import ./draw/scene { Options }
 import ./kitchen { Kitchen }
+import ./nozzle { Nozzle }
 import ./plan/dough { Effect }
+import ./recipes { Recipe }
+import ./rules/bag { Batch }
 import ./sketch { Sketch }
 
 pub var world = Kitchen(Random.below(1_000_000))
@@ -16,6 +19,29 @@ var pointer_id = 0
 pub fn step() { @world.step() }
 
 pub fn resize(aspect: F32) { @lens.aspect = aspect }
+
+// ## The controls
+
+pub fn choose_tool(effect: Effect) { @tool = effect }
+pub fn bake(recipe: Recipe) { @world.bake(recipe) }
+pub fn undo() { @world.undo() }
+pub fn set_touring(is_on: Bool) { @world.is_touring = is_on }
+pub fn load(batch: Batch) { @world.load(batch) }
+pub fn take_empty_bag() { @world.take_empty_bag() }
+pub fn set_topping_up(is_on: Bool) { @world.tops_up = is_on }
+pub fn fit(size: Nozzle) { @world.fit(size) }
+pub fn set_speed(speed: Size) { @world.speed = speed }
+pub fn start_over() { @world.start_over() }
+pub fn set_ridged(is_on: Bool) { @options.is_ridged = is_on }
+pub fn set_showing_rings(is_on: Bool) { @options.shows_rings = is_on }
+
+// There's nothing to cut on a blank slate.
+pub fn clear() {
+  @world.clear()
+  @tool = :add
+}
+
+// ## The pointer
 
 // The first pointer to go down has the slate until it lifts.
 pub fn press(event: PointerEvent) {

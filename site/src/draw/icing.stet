@@ -81,9 +81,9 @@ pub fn Piece.color_at(self, pixel: Fragment, colors: [Band], finish: Finish) -> 
 // The ridges twist round the bead, like the strands of a rope.
 fn Spot.ridged_normal(self) -> Vec3 {
   across = @heading.cross(@offset) / @radius
-  tilt = (@heading.perpendicular() + @heading * 0.5)
-    * sin(across * 5 + across.powi(3) * 2 + @distance * 1.2)
-  (light.dome(@offset / @radius) + Vec3.of(tilt * 0.5, 0)).normalize_or_zero()
+  tilt = (@heading.perpendicular() + @heading * 0.8)
+    * sin(across * 3.2 + @distance * 1.15)
+  (light.dome(@offset / @radius) + Vec3.of(tilt * 0.36, 0)).normalize_or_zero()
 }
 
 // Light wanders about inside icing, so its shaded side is richer in color, and not just darker.

@@ -1,0 +1,115 @@
+// The controls beside the picture.
+import icons { Icon }
+import ./kitchen { ticks_per_cm }
+import ./nozzle { Nozzle }
+import ./recipes { Recipe }
+import ./rules/bag { Batch, Flavor }
+import ./state
+
+pub view Panel() {
+  <aside>
+    <header>
+      <h1>"One Unbroken Bead"</h1>
+      <p>"Drag on the slate to draw a shape. Tap to choose where the bead starts."</p>
+    </header>
+    <CookieControls/>
+    <ColorControls/>
+    <NozzleControls/>
+  </aside>
+}
+
+view CookieControls() {
+  <section>
+    <h2>"Cookie"</h2>
+    <div class="segmented" role="group" aria-label="What a drag does">
+      <button aria-pressed={state.tool == :add} on.click={state.choose_tool(:add)}>
+        <Icon name={icons.pencil}/>"Add dough"
+      </button>
+      <button aria-pressed={state.tool == :cut} on.click={state.choose_tool(:cut)}>
+        <Icon name={icons.scissors}/>"Cut holes"
+      </button>
+    </div>
+    <div class="buttons">
+      for recipe in Recipe.all {
+        <button class="small" on.click={state.bake(recipe)}>{recipe.label}</button>
+      }
+      <button class="small primary" on.click={state.clear()}>"Blank slate"</button>
+    </div>
+    <div class="spread">
+      <Switch label="Tour the cookies" is_on={state.world.is_touring} on.flip={state.set_touring(value)}/>
+      <button class="small ghost" disabled={not state.world.history.can_undo()} on.click={state.undo()}>
+        <Icon name={icons.undo_2}/>"Undo"
+      </button>
+    </div>
+  </section>
+}
+
+view ColorControls() {
+  var centimeters = 30
+
+  <section>
+    <h2>"Load a color"</h2>
+    <div class="swatches">
+      for flavor in Flavor.all {
+        <button
+          class="plain"
+          aria-label="Load {flavor.label}"
+          on.click={state.load(Batch { flavor, length: @centimeters * ticks_per_cm })}
+        >
+          <Dab flavor={flavor}/>
+        </button>
+      }
+    </div>
+    <label class="slider">
+      "Batch"
+      <input type="range" aria-label="Batch" min="2" max="200" value={edit @centimeters}/>
+      <span>"{@centimeters} cm"</span>
+    </label>
+    <ol class="queue" aria-label="In the bag">
+      for i, batch in state.world.bag.waiting() key i {
+        <li>
+          <Dab flavor={batch.flavor}/>
+          <span class="sr-only">"{batch.flavor.label} "</span>
+          "{batch.length.ceil_div(ticks_per_cm)} cm"
+        </li>
+      }
+      if state.world.bag.is_empty() { <li class="muted">"Nothing in the bag"</li> }
+    </ol>
+    <div class="spread">
+      <Switch label="Keep it topped up" is_on={state.world.tops_up} on.flip={state.set_topping_up(value)}/>
+      <button class="small ghost" on.click={state.take_empty_bag()}>"New bag"</button>
+    </div>
+  </section>
+}
+
+view NozzleControls() {
+  <section>
+    <h2>"Nozzle"</h2>
+    <div class="segmented" role="group" aria-label="Nozzle">
+      for size in Nozzle.all {
+        <button aria-pressed={state.world.design.nozzle == size} on.click={state.fit(size)}>{size.label}</button>
+      }
+    </div>
+    <label class="slider">
+      "Speed"
+      <input type="range" aria-label="Speed" min="0" max="80" value={state.world.speed} on.input={state.set_speed(value)}/>
+      <span>"{state.world.speed} cm/s"</span>
+    </label>
+    <div class="spread">
+      <Switch label="Star tip" is_on={state.options.is_ridged} on.flip={state.set_ridged(value)}/>
+      <button class="small ghost" on.click={state.start_over()}><Icon name={icons.rotate_ccw}/>"Pipe again"</button>
+    </div>
+    <Switch label="Show contours" is_on={state.options.shows_rings} on.flip={state.set_showing_rings(value)}/>
+  </section>
+}
+
+view Dab(flavor: Flavor) {
+  <span class="dab" style.background-color="rgb({flavor.hex >> 16} {(flavor.hex >> 8) & 255} {flavor.hex & 255})"></span>
+}
+
+view Switch(label: Str, is_on: Bool, on.flip: Bool) {
+  <label>
+    <input type="checkbox" role="switch" checked={is_on} on.change={on.flip(checked)}/>
+    {label}
+  </label>
+}

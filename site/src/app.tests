@@ -183,3 +183,38 @@ test "a hole can be cut and undone, and a blank slate asks for a shape" {
   expect is_slate(color_at(tab, 150.0, 115.0))
   expect caption_of(tab) == "Draw a shape on the slate."
 }
+
+fn is_white(color: TestColor) -> Bool { color.r > 220 and color.b > 190 }
+fn is_cocoa(color: TestColor) -> Bool { color.b < color.r < 150 }
+
+test "a ring is traced and becomes the line, and can be shown again later" {
+  set_time_limit(240s)
+  tab = open_strip()
+  skip_ahead(tab, 1s)
+  look(tab)
+  expect caption_of(tab) == "Splicing 1 contour into one line…"
+  expect is_white(color_at(tab, 150.0, 144.25)) and is_cookie(color_at(tab, 150.0, 150.0))
+
+  skip_ahead(tab, 1200ms)
+  look(tab)
+  expect caption_of(tab) == "Easing the line into spirals…"
+  expect is_cocoa(color_at(tab, 150.0, 144.25))
+
+  // This is the rim of the target that marks the start.
+  expect is_white(color_at(tab, 230.0, 148.2))
+
+  tab.click("Show contours")
+  look(tab)
+  expect is_white(color_at(tab, 150.0, 144.25))
+}
+
+test "following the nozzle brings the bead to the middle of the picture" {
+  set_time_limit(240s)
+  tab = open_strip()
+  tab.type("Batch", "5")
+  tab.click("Load Blueberry")
+  tab.click("Follow the nozzle")
+  skip_ahead(tab, 7s)
+  look(tab)
+  expect is_blue(color_at(tab, 190.0, 117.0))
+}

@@ -46,11 +46,18 @@ pub fn Kitchen.new(seed: Int) -> Kitchen {
 fn Design.begin_piping(self) -> Piping { Piping(Plan(@strokes, @nozzle.width, @start)) }
 
 pub fn Kitchen.step(edit self) {
-  @piping.step(edit @bag, @speed * ticks_per_cm / steps_per_second)
+  @piping.step(edit @bag, @ticks_per_step())
   if @tops_up and @piping.stage == :piping { @top_up() }
   if @is_touring and @piping.stage == :finished and @piping.age >= admiring_steps {
     @bake(@recipe.next())
   }
+}
+
+fn Kitchen.ticks_per_step(self) -> Size { @speed * ticks_per_cm / steps_per_second }
+
+// A guess at how much will have been piped this many steps from now.
+pub fn Kitchen.piped_after(self, steps: Int) -> Int {
+  if @bag.is_empty() { @bag.piped } else { @bag.piped + steps * @ticks_per_step() }
 }
 
 // Loads the palette's flavors in turn, but no more than the bead needs.

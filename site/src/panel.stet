@@ -15,6 +15,7 @@ pub view Panel() {
     <CookieControls/>
     <ColorControls/>
     <NozzleControls/>
+    <ViewControls/>
   </aside>
 }
 
@@ -99,7 +100,15 @@ view NozzleControls() {
       <Switch label="Star tip" is_on={state.options.is_ridged} on.flip={state.set_ridged(value)}/>
       <button class="small ghost" on.click={state.start_over()}><Icon name={icons.rotate_ccw}/>"Pipe again"</button>
     </div>
-    <Switch label="Show contours" is_on={state.options.shows_rings} on.flip={state.set_showing_rings(value)}/>
+  </section>
+}
+
+view ViewControls() {
+  <section>
+    <Switch label="Follow the nozzle" is_on={state.is_close_up} on.flip={state.set_close_up(value)}/>
+    <div class="spread">
+      <Switch label="Show contours" is_on={state.options.shows_rings} on.flip={state.set_showing_rings(value)}/>
+    </div>
   </section>
 }
 

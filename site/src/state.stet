@@ -9,14 +9,25 @@ import ./recipes { Recipe }
 import ./rules/bag { Batch }
 import ./sketch { Sketch }
 
+// The camera aims this far ahead of the nozzle, which makes up for how slowly it follows.
+const camera_lag_steps = 25
+
 pub var world = Kitchen(Random.below(1_000_000))
 pub var lens = Camera {}
+pub var is_close_up = false
 pub var options = Options {}
 pub var tool = Effect.add
 pub var drawing: Sketch? = none
 var pointer_id = 0
 
-pub fn step() { @world.step() }
+pub fn step() {
+  @world.step()
+
+  // The slate holds still while someone is drawing on it.
+  if @drawing is not none { return }
+  follows = @is_close_up and @world.piping.stage == :piping
+  @lens.glide(if follows { @world.piping.nozzle_at(@world.piped_after(camera_lag_steps)) } else { none })
+}
 
 pub fn resize(aspect: F32) { @lens.aspect = aspect }
 
@@ -32,6 +43,7 @@ pub fn set_topping_up(is_on: Bool) { @world.tops_up = is_on }
 pub fn fit(size: Nozzle) { @world.fit(size) }
 pub fn set_speed(speed: Size) { @world.speed = speed }
 pub fn start_over() { @world.start_over() }
+pub fn set_close_up(is_on: Bool) { @is_close_up = is_on }
 pub fn set_ridged(is_on: Bool) { @options.is_ridged = is_on }
 pub fn set_showing_rings(is_on: Bool) { @options.shows_rings = is_on }
 

@@ -218,3 +218,18 @@ test "following the nozzle brings the bead to the middle of the picture" {
   look(tab)
   expect is_blue(color_at(tab, 190.0, 117.0))
 }
+
+test "the saved drawing is one path, in millimeters, from the start" {
+  set_time_limit(240s)
+  tab = open_strip()
+  expect tab.is_disabled("Save SVG")
+  skip_ahead(tab, 4s)
+  tab.click("Save SVG")
+  [file] = tab.downloads() else panic("expected one file")
+  drawing = file.text()
+  expect file.name == "bead.svg" and drawing.contains(`width="300mm" height="230mm"`)
+  [_, points] = drawing.split_text(`points="`).list() else panic("expected one path")
+  [x, y] =
+    points.cut(' ').0.split(',').list().filter_map(part => part.to_float()) else panic("no point")
+  expect (x - 230.0).abs() < 1.5 and (y - 144.25).abs() < 0.5
+}

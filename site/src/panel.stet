@@ -2,6 +2,7 @@
 import icons { Icon }
 import ./kitchen { ticks_per_cm }
 import ./nozzle { Nozzle }
+import ./plotter
 import ./recipes { Recipe }
 import ./rules/bag { Batch, Flavor }
 import ./state
@@ -108,8 +109,16 @@ view ViewControls() {
     <Switch label="Follow the nozzle" is_on={state.is_close_up} on.flip={state.set_close_up(value)}/>
     <div class="spread">
       <Switch label="Show contours" is_on={state.options.shows_rings} on.flip={state.set_showing_rings(value)}/>
+      <button class="small ghost" disabled={state.world.piping.bead is none} on.click={save_svg()}>
+        <Icon name={icons.download}/>"Save SVG"
+      </button>
     </div>
   </section>
+}
+
+fn save_svg() {
+  whole = state.world.piping.bead else return
+  Files.download(Files.from_bytes("bead.svg", "image/svg+xml", plotter.svg(whole)))
 }
 
 view Dab(flavor: Flavor) {

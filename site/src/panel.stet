@@ -38,8 +38,16 @@ view CookieControls() {
       <button class="small primary" on.click={state.clear()}>"Blank slate"</button>
     </div>
     <div class="spread">
-      <Switch label="Tour the cookies" is_on={state.world.is_touring} on.flip={state.set_touring(value)}/>
-      <button class="small ghost" disabled={not state.world.history.can_undo()} on.click={state.undo()}>
+      <Switch
+        label="Tour the cookies"
+        is_on={state.world.is_touring}
+        on.flip={state.set_touring(value)}
+      />
+      <button
+        class="small ghost"
+        disabled={not state.world.history.can_undo()}
+        on.click={state.undo()}
+      >
         <Icon name={icons.undo_2}/>"Undo"
       </button>
     </div>
@@ -78,7 +86,11 @@ view ColorControls() {
       if state.world.bag.is_empty() { <li class="muted">"Nothing in the bag"</li> }
     </ol>
     <div class="spread">
-      <Switch label="Keep it topped up" is_on={state.world.tops_up} on.flip={state.set_topping_up(value)}/>
+      <Switch
+        label="Keep it topped up"
+        is_on={state.world.tops_up}
+        on.flip={state.set_topping_up(value)}
+      />
       <button class="small ghost" on.click={state.take_empty_bag()}>"New bag"</button>
     </div>
   </section>
@@ -89,26 +101,45 @@ view NozzleControls() {
     <h2>"Nozzle"</h2>
     <div class="segmented" role="group" aria-label="Nozzle">
       for size in Nozzle.all {
-        <button aria-pressed={state.world.design.nozzle == size} on.click={state.fit(size)}>{size.label}</button>
+        <button aria-pressed={state.world.design.nozzle == size} on.click={state.fit(size)}>
+          {size.label}
+        </button>
       }
     </div>
     <label class="slider">
       "Speed"
-      <input type="range" aria-label="Speed" min="0" max="80" value={state.world.speed} on.input={state.set_speed(value)}/>
+      <input
+        type="range"
+        aria-label="Speed"
+        min="0"
+        max="80"
+        value={state.world.speed}
+        on.input={state.set_speed(value)}
+      />
       <span>"{state.world.speed} cm/s"</span>
     </label>
     <div class="spread">
       <Switch label="Star tip" is_on={state.options.is_ridged} on.flip={state.set_ridged(value)}/>
-      <button class="small ghost" on.click={state.start_over()}><Icon name={icons.rotate_ccw}/>"Pipe again"</button>
+      <button class="small ghost" on.click={state.start_over()}>
+        <Icon name={icons.rotate_ccw}/>"Pipe again"
+      </button>
     </div>
   </section>
 }
 
 view ViewControls() {
   <section>
-    <Switch label="Follow the nozzle" is_on={state.is_close_up} on.flip={state.set_close_up(value)}/>
+    <Switch
+      label="Follow the nozzle"
+      is_on={state.is_close_up}
+      on.flip={state.set_close_up(value)}
+    />
     <div class="spread">
-      <Switch label="Show contours" is_on={state.options.shows_rings} on.flip={state.set_showing_rings(value)}/>
+      <Switch
+        label="Show contours"
+        is_on={state.options.shows_rings}
+        on.flip={state.set_showing_rings(value)}
+      />
       <button class="small ghost" disabled={state.world.piping.bead is none} on.click={save_svg()}>
         <Icon name={icons.download}/>"Save SVG"
       </button>
@@ -122,7 +153,10 @@ fn save_svg() {
 }
 
 view Dab(flavor: Flavor) {
-  <span class="dab" style.background-color="rgb({flavor.hex >> 16} {(flavor.hex >> 8) & 255} {flavor.hex & 255})"></span>
+  <span
+    class="dab"
+    style.background-color="rgb({flavor.hex >> 16} {(flavor.hex >> 8) & 255} {flavor.hex & 255})"
+  ></span>
 }
 
 view Switch(label: Str, is_on: Bool, on.flip: Bool) {

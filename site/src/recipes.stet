@@ -37,7 +37,7 @@ pub fn Recipe.strokes(self, edit rng: random.Rng) -> List<Stroke> {
 pub fn Recipe.palette(self, edit rng: random.Rng) -> List<Flavor> {
   match self {
     :butterfly => [:rose, :vanilla, :sky, :violet, :lemon, :cherry]
-    :gingerbread => [:vanilla, :cherry, :vanilla, :mint]
+    :gingerbread => [:vanilla, :rose, :mint, :lemon, :sky]
     :lollipops => [:cherry, :apricot, :lemon, :pistachio, :mint, :sky, :blueberry, :violet, :rose]
     :octopus => [:violet, :rose, :apricot, :vanilla]
     :heart => [:cherry, :rose, :vanilla]
@@ -89,9 +89,9 @@ fn lollipops() -> List<Stroke> {
 fn octopus() -> List<Stroke> {
   mirrored([
     rope([vec2(0, -56), vec2(0, -12)], 49, 38),
-    rope(curl(vec2(32, -8), 0.45, -4.2, 165), 15, 7),
-    rope(curl(vec2(26, 10), 0.9, -3.6, 150), 14, 7),
-    rope(curl(vec2(12, 16), 1.5, -3.4, 130), 13, 7),
+    rope(curl(vec2(30, -10), 0.2, -4.6, 172), 14, 7),
+    rope(curl(vec2(26, 8), 0.62, -3.6, 146), 14, 7),
+    rope(curl(vec2(13, 16), 1.42, -3.8, 135), 13, 7),
     disk(vec2(19, -36), 8).cutting(),
   ])
 }
@@ -118,13 +118,13 @@ fn heart(scale: F32, center: Vec2) -> Stroke {
 
 fn oak_leaf() -> List<Stroke> {
   upright = mirrored([
-    rope([vec2(0, 132), vec2(0, 60)], 3, 5),
-    rope([vec2(0, 70), vec2(0, -20)], 12, 34),
-    rope([vec2(0, -20), vec2(0, -108)], 16, 23),
-    rope([vec2(0, 72), vec2(36, 57)], 9, 16),
-    rope([vec2(0, 42), vec2(60, 13)], 13, 22),
-    rope([vec2(0, 2), vec2(66, -42)], 14, 24),
-    rope([vec2(0, -36), vec2(44, -88)], 11, 18),
+    rope([vec2(0, 140), vec2(0, 90)], 4.2, 2.5),
+    rope([vec2(0, 88), vec2(0, -8)], 12, 32),
+    rope([vec2(0, -20), vec2(0, -120)], 10, 21),
+    rope([vec2(0, 92), vec2(36, 76)], 8, 15),
+    rope([vec2(0, 56), vec2(58, 27)], 10, 21),
+    rope([vec2(0, 12), vec2(68, -32)], 11, 24),
+    rope([vec2(0, -32), vec2(49, -86)], 8, 17),
   ])
 
   upright.map(stroke => moved(stroke, place => place.rotate(direction(1.15))))
@@ -142,20 +142,20 @@ fn snowflake() -> List<Stroke> {
 }
 
 fn rosette(edit rng: random.Rng) -> List<Stroke> {
-  petals = rng.between(4, 8)
-  tip_radius = F32(rng.between(130, 165)) / F32(petals + 1)
+  petals = rng.between(4, 7)
+  tip_radius = F32(rng.between(270, 320)) / F32(petals + 4)
   bend = F32(rng.between(-12, 12)) / 10
   spine =
     List.filled_by(21, i => direction(bend * F32(i) / 20) * ((106 - tip_radius) * F32(i) / 20))
-  hole = if rng.chance(0.5) {
+  hole = if rng.chance(0.3) {
     disk(spine[20], tip_radius / 4)
   } else {
-    disk(spine[0], F32(rng.between(6, 18)))
+    disk(spine[0], F32(rng.between(6, 12)))
   }
 
-  hub = disk(spine[0], F32(rng.between(32, 52)))
+  hub = disk(spine[0], F32(rng.between(32, 42)))
   whirled(
-    [hub, rope(spine, 3, tip_radius * 0.7), disk(spine[20], tip_radius), hole.cutting()],
+    [hub, rope(spine, 3, tip_radius * 0.55), disk(spine[20], tip_radius), hole.cutting()],
     petals,
     0,
   )

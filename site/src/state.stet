@@ -26,7 +26,13 @@ pub fn step() {
   // The slate holds still while someone is drawing on it.
   if @drawing is not none { return }
   follows = @is_close_up and @world.piping.stage == :piping
-  @lens.glide(if follows { @world.piping.nozzle_at(@world.piped_after(camera_lag_steps)) } else { none })
+  @lens.glide(
+    if follows {
+      @world.piping.nozzle_at(@world.piped_after(camera_lag_steps))
+    } else {
+      none
+    }
+  )
 }
 
 pub fn resize(aspect: F32) { @lens.aspect = aspect }
@@ -70,7 +76,11 @@ pub fn move(event: PointerEvent) {
 pub fn lift(event: PointerEvent) {
   if event.id != @pointer_id { return }
   line = @drawing.take() else return
-  if line.stroke() is some(stroke) { @world.draw(stroke) } else { @world.start_at(line.last_place()) }
+  if line.stroke() is some(stroke) {
+    @world.draw(stroke)
+  } else {
+    @world.start_at(line.last_place())
+  }
 }
 
 pub fn cancel(event: PointerEvent) {

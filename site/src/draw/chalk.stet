@@ -97,5 +97,10 @@ pub fn signs(layout: Plan) -> List<Dash> {
 pub fn preview(stroke: Stroke) -> List<Dash> {
   color = if stroke.effect == :add { raw_dough } else { warning }
   count = if stroke.is_filled { stroke.places.size } else { stroke.places.size - 1 }
-  List.filled_by(count, i => Dash { from: stroke.places[i], to: around(stroke.places, i + 1), radius: 1.6, color })
+  List.filled_by(count, i => Dash {
+    from: stroke.places[i],
+    to: around(stroke.places, i + 1),
+    radius: 1.6,
+    color,
+  })
 }

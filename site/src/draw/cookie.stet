@@ -8,7 +8,7 @@ import ../plan/plan { Plan }
 import ../rules/shape { columns, rows }
 import ./light { coverage, shadow_slant }
 
-const side_width = 2
+const side_width = 1.6
 const crumb = srgb(0xd59c58)
 const crust = srgb(0xa25e27)
 const sugar = srgb(0xfff8ee)

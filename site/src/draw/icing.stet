@@ -81,8 +81,7 @@ pub fn Piece.color_at(self, pixel: Fragment, colors: [Band], finish: Finish) -> 
 // The ridges twist round the bead, like the strands of a rope.
 fn Spot.ridged_normal(self) -> Vec3 {
   across = @heading.cross(@offset) / @radius
-  tilt = (@heading.perpendicular() + @heading * 0.8)
-    * sin(across * 3.2 + @distance * 1.15)
+  tilt = (@heading.perpendicular() + @heading * 0.8) * sin(across * 3.2 + @distance * 1.15)
   (light.dome(@offset / @radius) + Vec3.of(tilt * 0.36, 0)).normalize_or_zero()
 }
 
@@ -91,7 +90,9 @@ pub fn glossy(color: Rgb, normal: Vec3) -> Rgb {
   shaded = color * color.mix(rgb(1, 0.85, 0.75), 0.55) * 0.5
   body = shaded.mix(color, light.diffuse(normal)) * (0.62 + 0.45 * normal.z)
   mirroring = light.mirroring(normal)
-  highlight = smoothstep(0.955, 0.992, mirroring) * 0.75 + mirroring.powi(24) * 0.1
+  highlight = smoothstep(0.955, 0.992, mirroring) * 0.75
+    + mirroring.powi(24) * 0.1
+    + light.window_gleam(normal) * 0.3
   bounce =
     smoothstep(0.6, 0.85, normal.xy().dot(shadow_slant) * 1.33) * smoothstep(0.15, 0.45, normal.z)
   body + color.mix(white, 0.3) * (bounce * 0.16) + white * highlight

@@ -1,4 +1,4 @@
-// One lamp lights everything, which makes the parts look like one place.
+// One lamp and one window light everything, which makes the parts look like one place.
 import shading { Vec2, Vec3, saturate, smoothstep, vec2, vec3 }
 
 pub const to_lamp: Vec3 = vec3(-0.45, -0.58, 0.68)
@@ -11,6 +11,11 @@ pub fn diffuse(normal: Vec3) -> F32 { saturate(normal.dot(to_lamp)) }
 // How nearly a surface mirrors the lamp to a viewer overhead, from 0 to 1.
 pub fn mirroring(normal: Vec3) -> F32 {
   saturate(normal.dot((to_lamp + vec3(0, 0, 1)).normalize_or_zero()))
+}
+
+// The window is at right angles to the lamp, so a bead catches one of them whichever way it runs.
+pub fn window_gleam(normal: Vec3) -> F32 {
+  smoothstep(0.968, 0.994, normal.dot(vec3(0.42, -0.3, 0.856)))
 }
 
 // The normal of a ball or a tube, at an offset from its middle that's measured in radii.

@@ -68,7 +68,9 @@ pub fn Scene.draw(
       draw_bag(edit pass, kitchen, pixel_size)
     }
 
-    if unfinished is some(stroke) { chalk.draw(edit pass, gpu.Buffer.of(chalk.preview(stroke)), pixel_size) }
+    if unfinished is some(stroke) {
+      chalk.draw(edit pass, gpu.Buffer.of(chalk.preview(stroke)), pixel_size)
+    }
   })
 }
 

@@ -31,6 +31,14 @@ fn color_at(tab: BrowserTab, x: F64, y: F64) -> TestColor {
   tab.color_at(css("canvas"), across, down)
 }
 
+// How much the blue varies along a short line, which shows whether there's a pattern there.
+fn contrast(tab: BrowserTab, from: (F64, F64), step: (F64, F64)) -> Int {
+  blues = List
+    .filled_by(10, i => color_at(tab, from.0 + F64(i) * step.0, from.1 + F64(i) * step.1).b)
+    .sorted()
+  blues[9] - blues[0]
+}
+
 fn is_slate(color: TestColor) -> Bool { color.r < color.b < 110 }
 fn is_red(color: TestColor) -> Bool { color.r > 120 and color.r > 2 * max(color.g, color.b) }
 fn is_cloth(color: TestColor) -> Bool { color.r > 200 and color.b > 130 }
@@ -48,8 +56,10 @@ test "the first screen has a butterfly with holes, on a slate, on a cloth" {
   expect is_cookie(color_at(tab, 64.0, 23.0))
   expect is_slate(color_at(tab, 48.0, 58.0))
 
-  // Its feelers are too thin for two passes, so the knob on each has a red sign.
+  // Its feelers are too thin for two passes, so the knob on each is hatched, and has a red sign.
   expect is_red(color_at(tab, 127.0, 24.0)) and is_red(color_at(tab, 173.0, 24.0))
+  expect contrast(tab, (124.5, 28.5), (0.5, 0.0)) > 50
+  expect contrast(tab, (85.0, 173.0), (0.5, 0.0)) < 20
 }
 
 test "the page says so if there's no GPU" {
@@ -153,6 +163,9 @@ test "loaded colors show in the bag, and come out in order, each for its own len
   expect is_red(color_at(tab, 178.0, 145.0)) and is_red(color_at(tab, 106.0, 145.0))
   expect is_cookie(color_at(tab, 93.0, 146.5))
 
+  // The rest of the route is scored into the cookie.
+  expect contrast(tab, (70.0, 144.0), (0.0, 0.25)) > contrast(tab, (70.0, 149.0), (0.0, 0.25)) + 5
+
   // The bag leans up and to the right from the nozzle, over the bare slate.
   tab.type("Speed", "0")
   tab.type("Batch", "20")
@@ -162,6 +175,18 @@ test "loaded colors show in the bag, and come out in order, each for its own len
   look(tab)
   expect caption_of(tab) == "Piped 0.13 of 0.51 m."
   expect is_blue(color_at(tab, 116.0, 128.0)) and is_red(color_at(tab, 134.0, 109.0))
+}
+
+test "the bag leaves a finished bead, and a glint runs along it" {
+  set_time_limit(240s)
+  tab = open_strip()
+  tab.type("Speed", "80")
+  tab.type("Batch", "200")
+  tab.click("Load Blueberry")
+  skip_ahead(tab, 6500ms)
+  look(tab)
+  expect is_slate(color_at(tab, 258.0, 109.0))
+  expect is_blue(color_at(tab, 60.0, 146.0)) and color_at(tab, 150.0, 146.0).r > 170
 }
 
 test "a hole can be cut and undone, and a blank slate asks for a shape" {
@@ -198,10 +223,10 @@ test "a ring is traced and becomes the line, and can be shown again later" {
   skip_ahead(tab, 1200ms)
   look(tab)
   expect caption_of(tab) == "Easing the line into spirals…"
-  expect is_cocoa(color_at(tab, 150.0, 144.25))
+  expect is_cocoa(color_at(tab, 150.0, 144.75))
 
   // This is the rim of the target that marks the start.
-  expect is_white(color_at(tab, 230.0, 148.2))
+  expect is_white(color_at(tab, 230.0, 148.7))
 
   tab.click("Show contours")
   look(tab)
@@ -217,6 +242,12 @@ test "following the nozzle brings the bead to the middle of the picture" {
   skip_ahead(tab, 7s)
   look(tab)
   expect is_blue(color_at(tab, 190.0, 117.0))
+
+  // From this close, the star tip's ridges are easy to see, out beyond the bag's shadow.
+  expect contrast(tab, (235.0, 114.0), (1.3, 0.0)) < 10
+  tab.click("Star tip")
+  look(tab)
+  expect contrast(tab, (235.0, 114.0), (1.3, 0.0)) > 25
 }
 
 test "the saved drawing is one path, in millimeters, from the start" {
@@ -231,5 +262,5 @@ test "the saved drawing is one path, in millimeters, from the start" {
   [_, points] = drawing.split_text(`points="`).list() else panic("expected one path")
   [x, y] =
     points.cut(' ').0.split(',').list().filter_map(part => part.to_float()) else panic("no point")
-  expect (x - 230.0).abs() < 1.5 and (y - 144.25).abs() < 0.5
+  expect (x - 230.0).abs() < 1.5 and (y - 144.75).abs() < 0.5
 }

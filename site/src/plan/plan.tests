@@ -97,6 +97,11 @@ test "the rings in each end of a dumbbell make a lobe of their own" {
   expect Plan(strokes, 5, vec2(0, 100)).lobes().sorted() == [0, 1, 1, 2, 2]
 }
 
+test "the finest nozzle can fill the whole board" {
+  set_time_limit(120s)
+  expect fault([disk(vec2(0, 0), 900)], Nozzle.fine.width, vec2(150, 115)) is none
+}
+
 test "the bead begins by the start, even in the middle, and ends a width from there" {
   start = each(vec2(100, 100), vec2(113, 91), vec2(100, 128))
   made = eased([disk(vec2(100, 100), 30)], 5, start).bead() else panic("no bead")

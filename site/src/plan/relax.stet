@@ -80,10 +80,13 @@ fn Space.make_way_for(edit self, offset: Vec2) {
 fn Space.to_middle(self) -> Vec2 { @rightward * (@right - @left) }
 
 // The outermost pass is held half a width from the edge, so that it neither spills over it nor
-// peels away from the corners. It's let go if holding it would press it against another pass.
+// peels away from the corners. Where there's space to spare, it's held farther in, so that it can
+// swell. It's let go if holding it would press it against another pass.
 fn held_to_edge(place: Vec2, space: Space, room: Field, width: F32) -> Vec2 {
   depth = room.at(place)
   leeway = smoothstep(0.25 * width, 0.35 * width, min(space.left, space.right))
-  grip = if depth < width / 2 { 1 } else { smoothstep(0.85 * width, width / 2, depth) * leeway }
-  if grip > 0 { place + room.uphill(place) * ((width / 2 - depth) * grip) } else { place }
+  inset =
+    width * mix(0.5, 0.62, smoothstep(0.55, widest_space, (space.left + space.right) / (2 * width)))
+  grip = if depth < inset { 1 } else { smoothstep(inset + 0.35 * width, inset, depth) * leeway }
+  if grip > 0 { place + room.uphill(place) * ((inset - depth) * grip) } else { place }
 }

@@ -164,7 +164,8 @@ test "loaded colors show in the bag, and come out in order, each for its own len
   expect is_cookie(color_at(tab, 93.0, 146.5))
 
   // The rest of the route is scored into the cookie.
-  expect contrast(tab, (70.0, 144.0), (0.0, 0.25)) > contrast(tab, (70.0, 149.0), (0.0, 0.25)) + 5
+  beside = min(color_at(tab, 70.0, 143.7).r, color_at(tab, 70.0, 145.8).r)
+  expect color_at(tab, 70.0, 144.75).r < beside - 8
 
   // The bag leans up and to the right from the nozzle, over the bare slate.
   tab.type("Speed", "0")

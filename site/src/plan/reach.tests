@@ -25,6 +25,13 @@ test "a neck with room for two passes strands nothing" {
   expect reach.room.at(right) > 29
 }
 
+test "the limit is twice the bead's width, where the grid measures a neck exactly" {
+  neck = F32(each(9.8, 10.2))
+  (from, to) = (vec2(80, 100.5), vec2(200, 100.5))
+  reach = reach_of([disk(from, 30), disk(to, 30), rope([from, to], neck / 2, neck / 2)], from)
+  expect reach.stranded[field.cell_at(to)] == (neck < 10)
+}
+
 test "the start decides which side of a neck is stranded" {
   reach = reach_of(dumbbell(6), right + vec2(60, 0))
   expect reach.marks.size == 1 and (reach.marks[0] - left).length() < 1

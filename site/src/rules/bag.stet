@@ -78,7 +78,9 @@ pub fn Bag.stripes(self) -> List<Stripe> {
   claim if result.size > 0 { result[0].from == 0 and result[result.size - 1].to == @piped }
 
   var stripes = List<Stripe>(), from = 0
-  for batch in @loaded[..@finished] {
+  for i, batch in @loaded[..@finished] {
+    invariant from == total(@loaded[..i])
+
     stripes.push(Stripe { flavor: batch.flavor, from, to: from + batch.length })
     from += batch.length
   }

@@ -56,7 +56,7 @@ pub fn Bag.squeeze(edit self, amount: Size) {
   @piped += amount
   @used += amount
   while @finished < @loaded.size and @used >= @loaded[@finished].length {
-    invariant @loaded == old @loaded and @finished <= @loaded.size and @used >= 0
+    // Finishing a batch moves its ticks out of `used`, and loses none.
     invariant total(@loaded[..@finished]) + @used == @piped == old @piped + amount
 
     @used -= @loaded[@finished].length

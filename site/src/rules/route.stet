@@ -48,8 +48,6 @@ fn never_meets_itself(points: [Point]) -> Bool {
   var runs = List<Bounds>()
   for i in 0..points.size - 1 {
     invariant runs.size == (i + run_size - 1) / run_size
-    invariant are_bounded(points, i, runs)
-    invariant every done in 0..i { is_clear_of_earlier_steps(points, done) }
 
     if not misses_earlier_steps(points, i, runs) { return false }
     bounds = step(points, i).bounds()

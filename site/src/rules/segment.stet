@@ -96,5 +96,7 @@ proof fn never_reaches(a: Segment, b: Segment, along_a: Int, along_b: Int, whole
   (on_a, on_b) = (place(a, along_a, whole), place(b, along_b, whole))
   side = a.side_of(b.from) * (whole - along_b) + a.side_of(b.to) * along_b
   prove side != 0
+
+  // If the two places were the same, this would make it zero.
   prove side == (a.to.x - a.from.x) * (on_b.1 - on_a.1) - (a.to.y - a.from.y) * (on_b.0 - on_a.0)
 }

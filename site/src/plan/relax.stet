@@ -14,8 +14,8 @@ const widest_space = 0.75
 const centering = 0.32
 const tension = 0.6
 
-// One round of easing. Places only move into the larger of the spaces beside them, and by much less
-// than there is, so no pass jumps over another.
+// One round of easing. Each move is small beside the space between passes, which keeps them from
+// crossing. Nothing here guarantees that, so the route is checked afterward.
 pub fn relaxed(line: [Vec2], room: Field, width: F32) -> List<Vec2> {
   spaces = spaces_along(line, room, width)
   pulls = spaces.map(space => space.to_middle())

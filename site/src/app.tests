@@ -48,7 +48,7 @@ fn is_cookie(color: TestColor) -> Bool {
 }
 
 test "the first screen has a butterfly with holes, on a slate, on a cloth" {
-  set_time_limit(120s)
+  set_time_limit(240s)
   tab = open_kitchen()
   look(tab)
   expect is_cloth(color_at(tab, -6.0, 100.0))

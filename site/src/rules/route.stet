@@ -10,9 +10,10 @@ const run_size = 64
 pub type Route { pub readonly points: List<Point>, pub readonly shape: Shape }
   claim is_lawful(@points, @shape)
 
-// A line goes somewhere, stays in the shape, and never touches itself.
+// A line moves at every step, stays in the shape, and never touches itself.
 spec fn is_lawful(points: [Point], shape: Shape) -> Bool {
   points.size >= 2
+    and (every i in 0..points.size - 1 { points[i] != points[i + 1] })
     and (every i in 0..points.size - 1 { shape.covers(step(points, i).bounds()) })
     and (every i in 0..points.size - 2 { step(points, i).leads_on_to(points[i + 2]) })
     and (every i in 0..points.size - 1 { is_clear_of_earlier_steps(points, i) })
@@ -32,7 +33,7 @@ pub fn Route.checked(points: [Point], shape: Shape) -> Route? {
 
   if points.size < 2 { return none }
   for i in 0..points.size - 1 {
-    if not shape.covers(step(points, i).bounds()) { return none }
+    if points[i] == points[i + 1] or not shape.covers(step(points, i).bounds()) { return none }
   }
 
   for i in 0..points.size - 2 {

@@ -12,6 +12,7 @@ fn is_accepted(places: [(Int, Int)]) -> Bool {
 test "a line needs two points, and may not stall or retrace its last step" {
   expect not is_accepted([]) and not is_accepted([(5, 5)])
   expect is_accepted([(5, 5), (9, 5)])
+  expect not is_accepted([(5, 5), (5, 5)]) and not is_accepted([(5, 5), (5, 5), (9, 5)])
   expect not is_accepted([(5, 5), (9, 5), (9, 5)])
   expect not is_accepted([(5, 5), (9, 5), (7, 5)])
 }

@@ -1,7 +1,7 @@
 // The line that the nozzle follows. The planner may propose any points at all, but they only become
 // a Route, which is all that can be piped, by passing the check here.
-import ./segment { Bounds, Point, Segment, are_apart }
-import ./shape { Shape }
+import ./segment { Bounds, Point, Segment, are_apart, place, ticks_per_mm }
+import ./shape { Shape, columns, rows }
 
 // The search for crossings looks at this many steps at once, and skips them if they're far away.
 const run_size = 64
@@ -87,4 +87,57 @@ fn misses_earlier_steps(points: [Point], index: Int, runs: [Bounds]) -> Bool {
   }
 
   true
+}
+
+// ## The harms that the check has to rule out, said without any of its tests
+
+// A place on the line is `share` out of `whole` of the way along one of its steps. The end of a
+// step is the start of the next, so an earlier place is named by a share that's less than the
+// whole.
+pub proof fn never_comes_to_a_place_twice(
+  route: Route,
+  earlier: Int,
+  earlier_share: Int,
+  later: Int,
+  later_share: Int,
+  whole: Int,
+) {
+  require 0 <= earlier <= later < route.points.size - 1
+  require 0 <= earlier_share < whole, 0 <= later_share <= whole
+  require earlier < later or earlier_share < later_share
+  claim place(step(route.points, earlier), earlier_share, whole)
+    != place(step(route.points, later), later_share, whole)
+
+  (a, b) = (step(route.points, earlier), step(route.points, later))
+  if later == earlier + 1 {
+    segment.a_turn_shares_only_its_corner(a, b, earlier_share, later_share, whole)
+  } else if later > earlier {
+    segment.segments_that_are_apart_share_no_place(a, b, earlier_share, later_share, whole)
+  }
+}
+
+// Whichever square a place on the line is in, that square is on the board, and is one of the
+// shape's.
+pub proof fn never_leaves_the_shape(
+  route: Route,
+  index: Int,
+  share: Int,
+  whole: Int,
+  column: Int,
+  row: Int,
+) {
+  require 0 <= index < route.points.size - 1, 0 <= share <= whole
+  require is_in_square(
+    place(step(route.points, index), share, whole),
+    column,
+    row,
+    ticks_per_mm * whole,
+  )
+  claim 0 <= column < columns and 0 <= row < rows and route.shape.squares[row * columns + column]
+
+  segment.stays_in_bounds(step(route.points, index), share, whole)
+}
+
+spec fn is_in_square(spot: (Int, Int), column: Int, row: Int, side: Int) -> Bool {
+  column * side <= spot.0 < (column + 1) * side and row * side <= spot.1 < (row + 1) * side
 }

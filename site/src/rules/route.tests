@@ -36,3 +36,33 @@ test "a crossing is found however long ago the line passed that way" {
   expect is_accepted(road + [(crossed * 10 + 5, 101)])
   expect not is_accepted(road + [(crossed * 10 + 5, 99)])
 }
+
+// Two steps between the points of a 3 by 3 grid can only meet at a place whose coordinates are
+// whole numbers of these parts, so listing such places finds every meeting.
+const parts = 840
+
+fn places_visited(corners: [(Int, Int)]) -> List<(Int, Int)> {
+  var places: List<(Int, Int)> = [(corners[0].0 * parts, corners[0].1 * parts)]
+  for i in 1..corners.size {
+    (from, to) = (corners[i - 1], corners[i])
+    for share in 1..=parts {
+      places.push(
+        (from.0 * (parts - share) + to.0 * share, from.1 * (parts - share) + to.1 * share)
+      )
+    }
+  }
+
+  places
+}
+
+// The claims rule out a check that's too lax. This rules out one that's too strict as well.
+test "a line of three short steps is accepted just if it visits no place twice" {
+  set_time_limit(120s)
+  board = pierced()
+  for number in 0..9.pow(4) {
+    corners = List.filled_by(4, i => (number / 9.pow(i) % 3, number / 9.pow(i) / 3 % 3))
+    places = places_visited(corners)
+    is_route = Route.checked(corners.map(((x, y)) => Point { x, y }), board) is not none
+    expect is_route == (Set.of(places).size == places.size)
+  }
+}

@@ -54,7 +54,7 @@ pub fn Segment.leads_on_to(self, next: Point) -> Bool {
 }
 
 // The place that's `share` out of `whole` of the way along a segment, multiplied by `whole`.
-spec fn place(segment: Segment, share: Int, whole: Int) -> (Int, Int) {
+pub spec fn place(segment: Segment, share: Int, whole: Int) -> (Int, Int) {
   (
     segment.from.x * (whole - share) + segment.to.x * share,
     segment.from.y * (whole - share) + segment.to.y * share,
@@ -78,7 +78,36 @@ pub proof fn segments_that_are_apart_share_no_place(
   if b.has_to_one_side(a) { never_reaches(b, a, along_b, along_a, whole) }
 }
 
-proof fn stays_in_bounds(segment: Segment, share: Int, whole: Int) {
+// This is the harm that `leads_on_to` has to rule out: the next step meets this one only at its end.
+pub proof fn a_turn_shares_only_its_corner(
+  a: Segment,
+  b: Segment,
+  along_a: Int,
+  along_b: Int,
+  whole: Int,
+) {
+  require a.to == b.from, a.leads_on_to(b.to), 0 <= along_a < whole, 0 <= along_b <= whole
+  claim place(a, along_a, whole) != place(b, along_b, whole)
+
+  (on_a, on_b) = (place(a, along_a, whole), place(b, along_b, whole))
+  (across, down) = (a.to.x - a.from.x, a.to.y - a.from.y)
+  onward = across * (b.to.x - b.from.x) + down * (b.to.y - b.from.y)
+  squared = across * across + down * down
+
+  // These say how far `on_b` is to the side of `on_a`, and how far ahead. One of them isn't zero.
+  prove across * (on_b.1 - on_a.1) - down * (on_b.0 - on_a.0) == a.side_of(b.to) * along_b
+  prove across * (on_b.0 - on_a.0) + down * (on_b.1 - on_a.1)
+    == squared * (whole - along_a) + onward * along_b
+  prove a.side_of(b.to) * along_b != 0 or onward * along_b >= 0
+
+  // A step that stalls leads on to nothing.
+  prove across != 0 or down != 0
+  prove squared > 0
+  prove squared * (whole - along_a) > 0
+  prove on_b.0 - on_a.0 != 0 or on_b.1 - on_a.1 != 0
+}
+
+pub proof fn stays_in_bounds(segment: Segment, share: Int, whole: Int) {
   require 0 <= share <= whole
   claim segment.bounds().left * whole
     <= place(segment, share, whole).0

@@ -50,13 +50,13 @@ fn Piping.ease(edit self) {
 fn Piping.begin(edit self, stage: Stage) { (@stage, @age) = (stage, 0) }
 
 // The whole bead's length in ticks, or 0 until that's known.
-pub fn Piping.length(self) -> Int { @bead?.length() else 0 }
+pub fn Piping.length(self) -> Int { @bead?.length else 0 }
 
 // Where the nozzle is once it has piped this many ticks. Until there's a bead, it waits at the
 // start.
 pub fn Piping.nozzle_at(self, piped: Int) -> Vec2 {
   ready = @bead else return @plan.first_place()
-  ready.place_at(piped.clamp(0, ready.length()))
+  ready.place_at(piped.clamp(0, ready.length))
 }
 
 // The decorator's hand follows the general drift of the bead, and not its every turn.

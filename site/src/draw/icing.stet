@@ -25,6 +25,12 @@ fn Finish.place_of(self, pixel: Fragment) -> Vec2 {
 data Spot { offset: Vec2, heading: Vec2, radius: F32, distance: F32 }
 
 pub fn pieces_of(whole: Bead) -> List<Piece> {
+  // There's one piece for each step of the line, from its knot to the next.
+  claim result.size == whole.knots.size - 1
+  claim every i in 0..result.size {
+    identical(result[i].from, whole.knots[i]) and identical(result[i].to, whole.knots[i + 1])
+  }
+
   List.filled_by(whole.knots.size - 1, i => Piece { from: whole.knots[i], to: whole.knots[i + 1] })
 }
 

@@ -13,24 +13,50 @@ const fattest = 0.66
 // `heading` is a unit vector along the bead, and `distance` is in millimeters from its start.
 pub data Knot { place: Vec2, heading: Vec2, radius: F32, distance: F32 }
 
-pub type Bead { pub readonly knots: List<Knot> }
+// `length` is in ticks.
+pub type Bead {
+  pub readonly route: Route,
+  pub readonly knots: List<Knot>,
+  pub readonly length: Size,
+}
+  // The knots are the route's points, all of them and in order.
+  claim @knots.size == @route.points.size
+  claim every i in 0..@knots.size { is_at(@knots[i].place, @route.points[i]) }
 
-pub fn Bead.new(route: Route, room: Field, width: F32) -> Bead {
-  places = route.points.map(point => vec2(to_mm(point.x), to_mm(point.y)))
+// An F32 can't hold every tick exactly, so this allows a thousandth of a millimeter.
+spec fn is_at(place: Vec2, point: Point) -> Bool {
+  (F64(place.x) - F64(point.x) / 100.0).abs() <= 0.001
+    and (F64(place.y) - F64(point.y) / 100.0).abs() <= 0.001
+}
+
+pub fn Bead.new(take route: Route, room: Field, width: F32) -> Bead {
+  claim result.route == route
+
+  places = route.points.map(to_place)
   radii = evened(clearances(places, room, width))
-  var knots = List<Knot>(), distance: F32 = 0
+
+  // An F32 would drift by many ticks over a long bead.
+  var knots = List<Knot>(), ticks = 0.0
   for i, place in places {
     (before, after) = (places[max(i - 1, 0)], places[min(i + 1, places.size - 1)])
-    distance += (place - before).length()
+    ticks += ticks_between(route.points[max(i - 1, 0)], route.points[i])
     knots.push(Knot {
       place,
       heading: (after - before).normalize_or_zero(),
       radius: radii[i],
-      distance,
+      distance: F32(ticks / ticks_per_mm),
     })
   }
 
-  Bead { knots }
+  Bead { route, knots, length: ticks.round().to_int_clamped() }
+}
+
+fn ticks_between(from: Point, to: Point) -> F64 { F64(to.x - from.x).hypot(F64(to.y - from.y)) }
+
+fn to_place(point: Point) -> Vec2 {
+  claim is_at(result, point)
+
+  vec2(to_mm(point.x), to_mm(point.y))
 }
 
 pub fn to_mm(ticks: Int) -> F32 { F32(ticks) / ticks_per_mm }
@@ -62,9 +88,6 @@ fn evened(radii: [F32]) -> List<F32> {
   )
   List.filled_by(radii.size, i => (least[max(i - 1, 0)] + least[i] + least[min(i + 1, last)]) / 3)
 }
-
-// The whole bead's length, in ticks.
-pub fn Bead.length(self) -> Int { to_ticks(@knots[@knots.size - 1].distance) }
 
 // Where the nozzle is once it has piped this many ticks.
 pub fn Bead.place_at(self, ticks: Int) -> Vec2 {

@@ -57,6 +57,9 @@ pub fn Plan.first_place(self) -> Vec2 {
 // Opens the loop at its nearest place to the start, so the bead ends just beside where it began.
 // This is none if there's no line, or if the line breaks a rule.
 pub fn Plan.bead(self) -> Bead? {
+  // The line is checked against this dough, and no other.
+  claim if result is some(made) { made.route.shape == @depths.shape() }
+
   first = try curve.nearest_index(@line, @start)
   points =
     List.filled_by(@line.size + 1 - steps_per_width, i => to_point(curve.around(@line, first + i)))

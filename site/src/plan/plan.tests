@@ -106,7 +106,7 @@ test "the bead begins by the start, even in the middle, and ends a width from th
   start = each(vec2(100, 100), vec2(113, 91), vec2(100, 128))
   made = eased([disk(vec2(100, 100), 30)], 5, start).bead() else panic("no bead")
   expect (made.place_at(0) - start).length() < 4
-  expect 3 < (made.place_at(made.length()) - made.place_at(0)).length() < 5.5
+  expect 3 < (made.place_at(made.length) - made.place_at(0)).length() < 5.5
 }
 
 test "the smallest dough that holds two passes gets a bead, and any smaller gets none" {

@@ -251,7 +251,7 @@ test "following the nozzle brings the bead to the middle of the picture" {
   expect contrast(tab, (235.0, 114.0), (1.3, 0.0)) > 25
 }
 
-test "the saved drawing is one path, in millimeters, from the start" {
+test "the saved drawing is one path, in millimeters, from the start to the end" {
   set_time_limit(240s)
   tab = open_strip()
   expect tab.is_disabled("Save SVG")
@@ -261,7 +261,18 @@ test "the saved drawing is one path, in millimeters, from the start" {
   drawing = file.text()
   expect file.name == "bead.svg" and drawing.contains(`width="300mm" height="230mm"`)
   [_, points] = drawing.split_text(`points="`).list() else panic("expected one path")
-  [x, y] =
-    points.cut(' ').0.split(',').list().filter_map(part => part.to_float()) else panic("no point")
-  expect (x - 230.0).abs() < 1.5 and (y - 144.75).abs() < 0.5
+  path = points.cut('"').0.split(' ').list().map(pair => {
+    [x, y] = pair.split(',').list().filter_map(part => part.to_float()) else panic("no point")
+    (x, y)
+  })
+
+  (first, last) = (path[0], path[path.size - 1])
+  expect (first.0 - 230.0).abs() < 1.5 and (first.1 - 144.75).abs() < 0.5
+
+  // Nothing has been piped yet, but it goes all round the strip, and ends a bead's width from
+  // there.
+  length = List.filled_by(path.size - 1, i => distance(path[i], path[i + 1])).sum()
+  expect 505.0 < length < 515.0 and (distance(first, last) - 6.5).abs() < 0.5
 }
+
+fn distance(from: (F64, F64), to: (F64, F64)) -> F64 { (to.0 - from.0).hypot(to.1 - from.1) }

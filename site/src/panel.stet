@@ -149,7 +149,7 @@ view ViewControls() {
 
 fn save_svg() {
   whole = state.world.piping.bead else return
-  Files.download(Files.from_bytes("bead.svg", "image/svg+xml", plotter.svg(whole)))
+  Files.download(Files.from_bytes("bead.svg", "image/svg+xml", plotter.svg(whole.route)))
 }
 
 view Dab(flavor: Flavor) {

@@ -1,13 +1,56 @@
 // The bead as a drawing for a pen plotter: one path, at its real size.
-import ./plan/bead { Bead }
+import ./rules/route { Route }
+import ./rules/segment { Coordinate, Point, ticks_per_mm }
 import ./rules/shape { columns, rows }
 
-pub fn svg(whole: Bead) -> Text {
-  points =
-    whole.knots.map(knot => "{F64(knot.place.x).to_fixed(2)},{F64(knot.place.y).to_fixed(2)}")
+const opening: Text = """
+  <svg xmlns="http://www.w3.org/2000/svg" width="{columns}mm" height="{rows}mm" viewBox="0 0 {columns} {rows}">
+  <polyline fill="none" stroke="black" stroke-width="0.5" points="
   """
-    <svg xmlns="http://www.w3.org/2000/svg" width="{columns}mm" height="{rows}mm" viewBox="0 0 {columns} {rows}">
-    <polyline fill="none" stroke="black" stroke-width="0.5" points="{points.join(" ")}"/>
-    </svg>
-    """
+const closing: Text = "\"/>\n</svg>"
+
+pub fn svg(line: Route) -> Text {
+  // The path reads back as the route's points, all of them and in order.
+  claim result.starts_with(opening) and result.ends_with(closing)
+  claim spells(result.bytes[opening.size..result.size - closing.size], line.points)
+
+  opening + path(line.points) + closing
+}
+
+fn path(points: [Point]) -> Text {
+  claim if points.size > 0 { spells(result, points) }
+
+  points.map(pair).join(" ")
+}
+
+fn pair(point: Point) -> Text {
+  claim not result.bytes.has(' ') and is_pair(result, point)
+
+  "{millimeters(point.x)},{millimeters(point.y)}"
+}
+
+fn millimeters(ticks: Coordinate) -> Text {
+  claim not result.bytes.has(' ') and not result.bytes.has(',') and is_number(result, ticks)
+
+  "{ticks / ticks_per_mm}.{(ticks % ticks_per_mm).zero_pad(2)}"
+}
+
+// ## How a plotter reads the path
+
+spec fn spells(text: [u8], points: [Point]) -> Bool {
+  pairs = text.parts(' ')
+  pairs.size == points.size and every i in 0..points.size { is_pair(pairs[i], points[i]) }
+}
+
+spec fn is_pair(text: [u8], point: Point) -> Bool {
+  numbers = text.parts(',')
+  numbers.size == 2 and is_number(numbers[0], point.x) and is_number(numbers[1], point.y)
+}
+
+spec fn is_number(text: [u8], hundredths: Int) -> Bool {
+  digits = text.parts('.')
+  digits.size == 2
+    and digits[1].size == 2
+    and parsed_int(digits[0]) == some(hundredths / 100)
+    and parsed_int(digits[1]) == some(hundredths % 100)
 }

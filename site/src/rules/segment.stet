@@ -78,7 +78,8 @@ pub proof fn segments_that_are_apart_share_no_place(
   if b.has_to_one_side(a) { never_reaches(b, a, along_b, along_a, whole) }
 }
 
-// This is the harm that `leads_on_to` has to rule out: the next step meets this one only at its end.
+// This is the harm that `leads_on_to` has to rule out: the next step meets this one only at its
+// end.
 pub proof fn a_turn_shares_only_its_corner(
   a: Segment,
   b: Segment,

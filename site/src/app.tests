@@ -276,3 +276,17 @@ test "the saved drawing is one path, in millimeters, from the start to the end" 
 }
 
 fn distance(from: (F64, F64), to: (F64, F64)) -> F64 { (to.0 - from.0).hypot(to.1 - from.1) }
+
+test "only New bag throws icing away" {
+  set_time_limit(240s)
+  tab = open_strip()
+  tab.click("Load Mint")
+  tab.click("Load Lemon")
+  for button in ["Undo", "Pipe again", "Fine", "Heart", "Blank slate", "Undo"] {
+    tab.click(button)
+    expect tab.texts(css(".queue li")) == ["Mint 30 cm", "Lemon 30 cm"]
+  }
+
+  tab.click("New bag")
+  expect tab.texts(css(".queue li")) == ["Nothing in the bag"]
+}

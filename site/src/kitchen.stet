@@ -34,6 +34,19 @@ pub type Kitchen {
   palette: List<Flavor>,
   rng: random.Rng,
 }
+  // The bag never gives more than the bead's length, and so gives nothing while there's no bead.
+  claim @piping.agrees_with(@bag)
+  // Only a new bag throws icing away. On one cookie, batches are only added at the back and what's
+  // been piped stays. The next cookie begins with just what was waiting.
+  claim every method except [take_empty_bag] {
+    if @cookie_number == old @cookie_number {
+      (old @bag.loaded).is_prefix_of(@bag.loaded) and old @bag.piped <= @bag.piped
+    } else {
+      @bag.loaded == (old @bag).waiting() and @bag.piped == 0
+    }
+  }
+  // Only a step squeezes any out.
+  claim every method except [step] { @bag.piped == old @bag.piped or @bag.piped == 0 }
 
 pub fn Kitchen.new(seed: Int) -> Kitchen {
   var rng = random.new(seed)
@@ -72,12 +85,18 @@ fn Kitchen.top_up(edit self) {
   }
 }
 
-pub fn Kitchen.load(edit self, batch: Batch) { @bag.load(batch) }
+pub fn Kitchen.load(edit self, batch: Batch) {
+  claim @bag.loaded == old @bag.loaded + [batch]
+
+  @bag.load(batch)
+}
 
 // Starts over with an empty bag, which only gets the colors that are loaded by hand.
 pub fn Kitchen.take_empty_bag(edit self) {
-  (@bag, @tops_up, @is_touring) = (Bag(), false, false)
+  claim @bag.loaded.is_empty()
+
   @start_over()
+  (@bag, @tops_up, @is_touring) = (Bag(), false, false)
 }
 
 pub fn Kitchen.start_over(edit self) {

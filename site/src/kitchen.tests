@@ -1,4 +1,6 @@
+import ./caption
 import ./plan/dough { disk }
+import ./plan/plan { ending_in }
 import ./rules/bag { Stripe }
 
 const center = vec2(150, 115)
@@ -75,4 +77,52 @@ test "an empty board uses no icing" {
   kitchen.clear()
   run(edit kitchen, 8)
   expect kitchen.piping.stage == :no_room and kitchen.bag.loaded.is_empty()
+}
+
+// The loop's last two places are left out when it's opened.
+fn piping_along(corners: [Vec2]) -> Kitchen {
+  var kitchen = with_small_cookie()
+  kitchen.load(Batch { flavor: :mint, length: 9000 })
+  kitchen.piping = Piping(ending_in(corners + [vec2(90, 96), vec2(90, 93)]))
+  run(edit kitchen, 8)
+  kitchen
+}
+
+test "a line that passes the check is piped" {
+  kitchen = piping_along([vec2(90, 90), vec2(110, 90), vec2(110, 110), vec2(90, 110)])
+  expect kitchen.piping.stage == :finished and kitchen.bag.piped == 6000
+}
+
+test "a line that crosses itself or leaves the cookie isn't piped, and uses no icing" {
+  third = each(vec2(100, 85), vec2(110, 125))
+  kitchen = piping_along([vec2(90, 90), vec2(110, 90), third, vec2(90, 110)])
+  expect kitchen.piping.stage == :refused and kitchen.piping.bead is none
+  expect kitchen.bag.waiting() == [Batch { flavor: :mint, length: 9000 }]
+  expect caption.of(kitchen) == "No safe line was found. Tap to try another start."
+}
+
+test "no change of cookie, start or nozzle loses icing, even partway through a batch" {
+  var kitchen = with_small_cookie()
+  kitchen.load(Batch { flavor: :mint, length: 700 })
+  kitchen.load(Batch { flavor: :rose, length: 900 })
+  kitchen.load(Batch { flavor: :sky, length: 40_000 })
+  while kitchen.bag.piped < 1000 { kitchen.step() }
+  number = kitchen.cookie_number
+  match each(0..7) {
+    0 => kitchen.undo()
+    1 => kitchen.start_over()
+    2 => kitchen.clear()
+    3 => kitchen.bake(:heart)
+    4 => kitchen.fit(:broad)
+    5 => kitchen.start_at(center)
+    else => kitchen.draw(disk(center, 5).cutting())
+  }
+
+  expect kitchen.bag.waiting()
+    == [Batch { flavor: :rose, length: 600 }, Batch { flavor: :sky, length: 40_000 }]
+  expect kitchen.bag.piped == 0 and kitchen.cookie_number != number
+
+  // The old bead is gone, and the new plan is for the cookie as it is now.
+  Design { strokes, start, nozzle: size } = kitchen.design
+  expect kitchen.piping == Piping(Plan(strokes, size.width, start))
 }

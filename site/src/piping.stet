@@ -2,7 +2,7 @@
 import shading { Vec2 }
 import ./plan/bead { Bead }
 import ./plan/plan { Plan, easing_rounds }
-import ./rules/bag { Bag }
+import ./rules/bag { Bag, total }
 import ./rules/segment { ticks_per_mm }
 
 pub const steps_per_second = 60
@@ -12,21 +12,40 @@ const steps_per_round = 2
 
 pub type Stage = tracing | splicing | easing | piping | finished | no_room | refused
 
-// `age` is how many steps the stage has lasted. There's a bead from the end of the easing onward.
+// `age` is how many steps the stage has lasted.
 pub type Piping {
   pub readonly plan: Plan,
   pub readonly stage: Stage,
   pub readonly age: Int = 0,
   pub readonly bead: Bead? = none,
 }
+  // Only a line that has passed the check is piped, and it was checked against this cookie.
+  claim (@stage is :piping | :finished) == (@bead is not none)
+  claim if @bead is some(ready) { ready.route.shape == @plan.depths.shape() }
 
 pub fn Piping.new(take plan: Plan) -> Piping {
+  claim result.bead is none
+
   stage: Stage = if plan.rings.is_empty() { :no_room } else { :tracing }
   Piping { plan, stage }
 }
 
 // The bead is exactly as long as what has left the bag, so the nozzle waits whenever that's empty.
 pub fn Piping.step(edit self, edit icing: Bag, ticks: Size) {
+  proved require @agrees_with(icing)
+  claim @agrees_with(icing)
+
+  // The bag is only squeezed, and only onto a bead, by as much as the speed, bead and bag allow.
+  claim icing.loaded == (old icing).loaded
+  claim if old @stage == :piping {
+    icing.piped == min(min((old icing).piped + ticks, @length()), total(icing.loaded))
+  } else {
+    icing == old icing
+  }
+
+  // A bead isn't swapped for another partway along.
+  claim if old @bead is not none { identical(@bead, old @bead) }
+
   @age += 1
   match @stage {
     :tracing => if @age == tracing_steps { @begin(:splicing) }
@@ -40,14 +59,25 @@ pub fn Piping.step(edit self, edit icing: Bag, ticks: Size) {
   }
 }
 
+// No more has come out than the bead is long, and a finished bead has had all of that.
+pub spec fn Piping.agrees_with(self, icing: Bag) -> Bool {
+  0 <= icing.piped <= @length() and if @stage == :finished { icing.piped == @length() }
+}
+
 fn Piping.ease(edit self) {
+  proved require @stage == :easing
+
   if @age % steps_per_round == 0 { @plan.ease() }
   if @plan.rounds < easing_rounds { return }
   @bead = @plan.bead()
-  @begin(if @bead is none { :refused } else { :piping })
+  (@stage, @age) = (if @bead is none { :refused } else { :piping }, 0)
 }
 
-fn Piping.begin(edit self, stage: Stage) { (@stage, @age) = (stage, 0) }
+fn Piping.begin(edit self, stage: Stage) {
+  proved require (stage is :piping | :finished) == (@bead is not none)
+
+  (@stage, @age) = (stage, 0)
+}
 
 // The whole bead's length in ticks, or 0 until that's known.
 pub fn Piping.length(self) -> Int { @bead?.length else 0 }

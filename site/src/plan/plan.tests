@@ -114,3 +114,8 @@ test "the smallest dough that holds two passes gets a bead, and any smaller gets
   expect fault([disk(center, 5.1)], 5, center) is none
   expect eased([disk(center, 4.9)], 5, center).bead() is none
 }
+
+// A plan for a small round cookie that has been eased into this loop, as a faulty planner might.
+pub fn ending_in(line: [Vec2]) -> Plan {
+  Plan { ..Plan([disk(vec2(100, 100), 20)], 4.5, line[0]), line, rounds: easing_rounds }
+}

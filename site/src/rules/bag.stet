@@ -31,7 +31,7 @@ pub type Bag {
   claim if @finished < @loaded.size { 0 <= @used < @loaded[@finished].length } else { @used == 0 }
   claim @piped == total(@loaded[..@finished]) + @used
 
-spec fn total(batches: [Batch]) -> Int { batches.sum(batch => batch.length) }
+pub spec fn total(batches: [Batch]) -> Int { batches.sum(batch => batch.length) }
 
 pub fn Bag.new() -> Bag {
   claim result.loaded.is_empty()

@@ -4,6 +4,7 @@ import ../nozzle { Nozzle }
 import ./dough { disk, patch, rope }
 import ./field
 import ./nearby { Nearby }
+import ./survey { Survey }
 
 // Strokes of every kind, thrown down anyhow, which leave slivers, specks, cusps and tight necks.
 fn scribbles(edit rng: random.Rng) -> List<Stroke> {
@@ -32,9 +33,16 @@ fn eased(strokes: [Stroke], width: F32, start: Vec2) -> Plan {
   plan
 }
 
-// The first thing that's wrong with the bead for this dough, judged from the finished bead alone.
+// The first thing that's wrong with the bead or the marks for this dough.
 pub fn fault(strokes: [Stroke], width: F32, start: Vec2) -> Text? {
   plan = eased(strokes, width, start)
+  if fault_in_picture(plan, width) is some(found) { return found }
+  Survey(strokes).fault(plan.bead()?.knots else [], plan.reach, width, start)
+}
+
+// This judges the bead by the cookie as it's drawn, which is from the planner's own depths and
+// marks.
+fn fault_in_picture(plan: Plan, width: F32) -> Text? {
   if plan.depths.values.all(depth => depth <= width) { return none }
   if plan.joints.size != plan.rings.size - 1 { return "a ring is left out" }
   knots = (plan.bead() else return "the line is refused").knots
@@ -77,6 +85,21 @@ fn fault_in_scribbles(seed: Int) -> Text? {
 test "any scribble gets a bead that fills all of it that isn't marked" {
   set_time_limit(120s)
   expect fault_in_scribbles(each(0..24)) is none
+}
+
+fn fault_from_inside(seed: Int) -> Text? {
+  var rng = random.new(seed)
+  strokes = scribbles(edit rng)
+  fault(strokes, Nozzle.all[seed % 3].width, Survey(strokes).deepest_place())
+}
+
+test "a start that's on the dough gets all that the coin can slide to from there" {
+  set_time_limit(120s)
+  expect fault_from_inside(each(24..48)) is none
+}
+
+test "the bead's edge overhangs a sharp inside corner by less than half a millimeter" {
+  expect fault_in_scribbles(each(322, 768)) is none
 }
 
 test "a skewed gate to a tiny ring doesn't cross its own bridges" {

@@ -120,6 +120,20 @@ test "the rings in each end of a dumbbell make a lobe of their own" {
   expect Plan(strokes, 5, vec2(0, 100)).lobes().sorted() == [0, 1, 1, 2, 2]
 }
 
+test "each nozzle's bead goes through a neck and back, or else leaves the far lobe empty" {
+  set_time_limit(120s)
+  (width, is_wide) = (each(Nozzle.all).width, each(false, true))
+  half_neck = width + if is_wide { 0.1 } else { -0.1 }
+  (left, right) = (vec2(80, 100.5), vec2(200, 100.5))
+  strokes = [disk(left, 30), disk(right, 30), rope([left, right], half_neck, half_neck)]
+  expect fault(strokes, width, left) is none
+
+  knots = (eased(strokes, width, left).bead() else panic("no bead")).knots
+  is_left = knots.map(knot => knot.place.x < 140)
+  passes = List.filled_by(knots.size - 1, i => is_left[i] != is_left[i + 1]).count(it => it)
+  expect passes == if is_wide { 2 } else { 0 }
+}
+
 test "the finest nozzle can fill the whole board" {
   set_time_limit(120s)
   expect fault([disk(vec2(0, 0), 900)], Nozzle.fine.width, vec2(150, 115)) is none

@@ -1,4 +1,5 @@
-import shading { vec2 }
+import shading { direction, vec2 }
+import ../nozzle { Nozzle }
 import ./dough { Stroke, disk, patch, rolled_out, rope }
 
 const left = vec2(80, 100)
@@ -26,10 +27,77 @@ test "a neck with room for two passes strands nothing" {
 }
 
 test "the limit is twice the bead's width, where the grid measures a neck exactly" {
-  neck = F32(each(9.8, 10.2))
+  width = each(Nozzle.all.map(size => size.width) + [5])
+  neck = 2 * width + F32(each(-0.2, 0.2))
   (from, to) = (vec2(80, 100.5), vec2(200, 100.5))
-  reach = reach_of([disk(from, 30), disk(to, 30), rope([from, to], neck / 2, neck / 2)], from)
-  expect reach.stranded[field.cell_at(to)] == (neck < 10)
+  strokes = [disk(from, 30), disk(to, 30), rope([from, to], neck / 2, neck / 2)]
+  reach = Reach(contours.depths(rolled_out(strokes)), width, from)
+  expect reach.stranded[field.cell_at(to)] == (neck < 2 * width)
+}
+
+// A way to lay a cookie on the grid: where its middle is, and which way its x axis runs.
+data Lie { middle: Vec2, along: Vec2 }
+
+// Along the grid, askew and diagonal, and on a line of squares' centers, between two, or neither.
+fn lies() -> List<Lie> {
+  [0.0, 0.02, 0.4, 0.7853982, 1.5707964].flat_map(angle => {
+    [0.0, 0.25, 0.5].map(shift => Lie {
+      middle: vec2(150 + F32(shift), 115 - F32(shift)),
+      along: direction(F32(angle)),
+    })
+  })
+}
+
+// Whether the coin gets from (-40, 0) to (40, 0).
+fn gets_across(strokes: [Stroke], width: F32, lie: Lie) -> Bool {
+  laid = strokes.map(stroke => {
+    Stroke { ..stroke, places: stroke.places.map(place => lie.middle + place.rotate(lie.along)) }
+  })
+
+  reach = Reach(contours.depths(rolled_out(laid)), width, lie.middle - lie.along * 40)
+  not reach.stranded[field.cell_at(lie.middle + lie.along * 40)]
+}
+
+fn long_neck(neck: F32) -> List<Stroke> {
+  (from, to) = (vec2(-40, 0), vec2(40, 0))
+  [disk(from, 20), disk(to, 20), rope([from, to], neck / 2, neck / 2)]
+}
+
+// A bar with a slit cut in from each side.
+fn short_neck(neck: F32) -> List<Stroke> {
+  slits =
+    [vec2(0, -1), vec2(0, 1)].map(side => rope([side * (neck / 2 + 2), side * 30], 2, 2).cutting())
+  [rope([vec2(-40, 0), vec2(40, 0)], 20, 20)] + slits
+}
+
+// The grid blunts the ends of the slits, so it can take a short neck for nearly 0.4 mm wider than
+// it is.
+test "each nozzle stops at a neck that's a little too narrow, however it lies" {
+  set_time_limit(120s)
+  (width, lie) = (each(Nozzle.all).width, each(lies()))
+  expect not gets_across(long_neck(2 * width - 0.2), width, lie)
+  expect not gets_across(short_neck(2 * width - 0.5), width, lie)
+}
+
+test "each nozzle gets through a neck with over a millimeter to spare, however it lies" {
+  set_time_limit(120s)
+  (width, lie) = (each(Nozzle.all).width, each(lies()))
+  expect gets_across(long_neck(2 * width + 1.02), width, lie)
+  expect gets_across(short_neck(2 * width + 1.02), width, lie)
+}
+
+fn two_pieces(gap: F32) -> List<Stroke> {
+  [F32(-40), 40].map(x => rope([vec2(x, -25), vec2(x, 25)], 40 - gap / 2, 40 - gap / 2))
+}
+
+test "pieces that are a millimeter apart stay apart, however they lie" {
+  set_time_limit(120s)
+  expect not gets_across(two_pieces(1.001), each(Nozzle.all).width, each(lies()))
+}
+
+// README.md gives this limit.
+test "a narrower gap isn't seen if it runs between the centers of the squares" {
+  expect gets_across(two_pieces(0.98), 4.5, Lie { middle: vec2(150, 115), along: vec2(1, 0) })
 }
 
 test "the start decides which side of a neck is stranded" {

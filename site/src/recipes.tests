@@ -1,10 +1,18 @@
 import ./nozzle { Nozzle }
 import ./plan/plan { Plan, fault }
+import ./plan/survey { Survey }
 
 test "every recipe can be piped with every nozzle" {
   set_time_limit(120s)
   var rng = random.new(1)
   expect fault(each(Recipe.all).strokes(edit rng), each(Nozzle.all).width, vec2(0, 60)) is none
+}
+
+test "a start in the thick of a recipe gets all that the coin can slide to from there" {
+  set_time_limit(120s)
+  var rng = random.new(1)
+  strokes = each(Recipe.all).strokes(edit rng)
+  expect fault(strokes, each(Nozzle.all).width, Survey(strokes).deepest_place()) is none
 }
 
 test "a broader nozzle strands more of the lollipops" {

@@ -45,6 +45,13 @@ pub type Kitchen {
       @bag.loaded == (old @bag).waiting() and @bag.piped == 0
     }
   }
+  // The scene keeps its copy of a bead until the number changes, so the bead can't change without
+  // it.
+  claim every method {
+    @cookie_number > old @cookie_number
+      or @cookie_number == old @cookie_number
+        and (old @piping.bead is none or identical(@piping.bead, old @piping.bead))
+  }
   // Only a step squeezes any out.
   claim every method except [step] { @bag.piped == old @bag.piped or @bag.piped == 0 }
 

@@ -95,17 +95,19 @@ pub proof fn a_turn_shares_only_its_corner(
   onward = across * (b.to.x - b.from.x) + down * (b.to.y - b.from.y)
   squared = across * across + down * down
 
-  // These say how far `on_b` is to the side of `on_a`, and how far ahead. One of them isn't zero.
+  // This is how far `on_b` is to the side of `on_a`.
   prove across * (on_b.1 - on_a.1) - down * (on_b.0 - on_a.0) == a.side_of(b.to) * along_b
+
+  // This is how far it's ahead.
   prove across * (on_b.0 - on_a.0) + down * (on_b.1 - on_a.1)
     == squared * (whole - along_a) + onward * along_b
+
+  // If the first is zero, the line hasn't turned back, so the second is positive.
   prove a.side_of(b.to) * along_b != 0 or onward * along_b >= 0
 
   // A step that stalls leads on to nothing.
   prove across != 0 or down != 0
   prove squared > 0
-  prove squared * (whole - along_a) > 0
-  prove on_b.0 - on_a.0 != 0 or on_b.1 - on_a.1 != 0
 }
 
 pub proof fn stays_in_bounds(segment: Segment, share: Int, whole: Int) {
@@ -125,6 +127,8 @@ proof fn never_reaches(a: Segment, b: Segment, along_a: Int, along_b: Int, whole
 
   (on_a, on_b) = (place(a, along_a, whole), place(b, along_b, whole))
   side = a.side_of(b.from) * (whole - along_b) + a.side_of(b.to) * along_b
+
+  // Both ends are to one side, so any mix of them is too.
   prove side != 0
 
   // If the two places were the same, this would make it zero.

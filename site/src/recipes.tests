@@ -23,3 +23,8 @@ test "a broader nozzle strands more of the lollipops" {
   expect Nozzle.all.map(size => Plan(strokes, size.width, board_size / 2).reach.marks.size)
     == [1, 2, 3]
 }
+
+test "a tap on the gingerbread man's cheek gets a bead" {
+  var rng = random.new(1)
+  expect fault(Recipe.gingerbread.strokes(edit rng), Nozzle.broad.width, vec2(174, 55)) is none
+}

@@ -23,10 +23,10 @@ pub data Spliced { line: List<Vec2>, joints: List<Joint> }
 pub fn spliced(rings: [List<Vec2>], width: F32, start: Vec2) -> Spliced {
   var web = Web(rings, width)
   nearest = curve.nearest_index(web.places, start) else return Spliced { line: [], joints: [] }
-  first = web.across_gap(nearest)
-  web.enter_at(first)
+  entry = web.across_gap(nearest)
+  web.enter_at(entry)
   for limit in bridge_limits { web.spread(limit * width) }
-  Spliced { line: web.line_from(first), joints: web.joints }
+  Spliced { line: web.line_from(web.kept_node_from(entry)), joints: web.joints }
 }
 
 // `following` is the next node of the same ring. `back` and `ahead` are the nodes that the line
@@ -193,8 +193,17 @@ fn Web.cut(edit self, first: Int) {
   }
 }
 
+fn Node.leads_into_gap(self) -> Bool { @is_cut_ahead and @ahead == @following }
+
 fn Node.tie_loose_end(edit self, other: Int) {
-  if @is_cut_ahead and @ahead == @following { @ahead = other } else { @back = other }
+  if @leads_into_gap() { @ahead = other } else { @back = other }
+}
+
+// A gate drops the nodes inside its gaps, and the line never comes back to those.
+fn Web.kept_node_from(self, first: Int) -> Int {
+  var node = first
+  while @nodes[node].leads_into_gap() { node = @nodes[node].following }
+  node
 }
 
 fn Web.line_from(self, first: Int) -> List<Vec2> {

@@ -16,3 +16,8 @@ test "a line is filled only if it comes back near its start" {
   expect drawn(corner[..] + [vec2(0, 10)])?.is_filled == true
   expect drawn(corner)?.effect == :cut
 }
+
+test "a zigzag from one side of the slate to the other isn't filled" {
+  zigzag = List.filled_by(9, i => vec2(20 + 32 * F32(i), if i % 2 == 0 { 40 } else { 190 }))
+  expect drawn(zigzag)?.is_filled == false
+}

@@ -6,6 +6,10 @@ import ./plan/dough { Effect, Stroke, patch, rope }
 const shortest_step = 1.5
 const longest_tap = 4
 
+// However long a loop is, it ends within this far of its start, or else this near its first half.
+const widest_opening = 50
+const widest_overlap = 12
+
 pub type Sketch { effect: Effect, places: List<Vec2> }
 
 pub fn Sketch.new(effect: Effect, place: Vec2) -> Sketch { Sketch { effect, places: [place] } }
@@ -16,19 +20,31 @@ pub fn Sketch.extend(edit self, place: Vec2) {
 
 pub fn Sketch.last_place(self) -> Vec2 { @places[@places.size - 1] }
 
-// A line that comes back near its start is an outline, and any other is a rope. A tap is neither.
+// A loop is an outline, and any other line is a rope. A tap is neither.
 pub fn Sketch.stroke(self) -> Stroke? {
-  length = curve.length(@places)
-  if length <= longest_tap { return none }
+  if curve.length(@places) <= longest_tap { return none }
   radius = rope_radius(@effect)
-  is_outline = (@last_place() - @places[0]).length() < length / 4
-  stroke = if is_outline {
+  stroke = if @is_loop() {
     patch(steadied(@places), 2)
   } else {
     rope(steadied(@places), radius, radius)
   }
 
   Stroke { ..stroke, effect: @effect }
+}
+
+fn Sketch.is_loop(self) -> Bool {
+  opening = (@last_place() - @places[0]).length()
+  opening < curve.length(@places) / 4 and (opening < widest_opening or @runs_over_itself())
+}
+
+fn Sketch.runs_over_itself(self) -> Bool {
+  for i in 1..@places.size / 2 {
+    distance = curve.distance_to_segment(@last_place(), @places[i - 1], @places[i])
+    if distance < widest_overlap { return true }
+  }
+
+  false
 }
 
 // A rope of dough has room for two passes of the broadest nozzle.

@@ -86,6 +86,10 @@ test "each nozzle gets through a neck with over a millimeter to spare, however i
   expect gets_across(short_neck(2 * width + 1.02), width, lie)
 }
 
+test "a 9.9 mm neck has room for two passes of 4.5 mm" {
+  expect gets_across(long_neck(9.9), 4.5, Lie { middle: vec2(150, 115), along: vec2(1, 0) })
+}
+
 fn two_pieces(gap: F32) -> List<Stroke> {
   [F32(-40), 40].map(x => rope([vec2(x, -25), vec2(x, 25)], 40 - gap / 2, 40 - gap / 2))
 }

@@ -152,6 +152,16 @@ test "the smallest dough that holds two passes gets a bead, and any smaller gets
   expect eased([disk(center, 4.9)], 5, center).bead() is none
 }
 
+test "a speck of dough is either piped or marked, wherever it lies" {
+  set_time_limit(120s)
+  var rng = random.new(each(0..90))
+  (width, spare) = (Nozzle.all[rng.below(3)].width, F32(rng.float()) * 0.6)
+  center = vec2(100, 100) + vec2(F32(rng.float()), F32(rng.float()))
+  plan = eased([disk(center, width + spare)], width, center)
+  expect (plan.bead() is none) == (plan.reach.marks.size == 1)
+  if spare > 0.4 { expect plan.bead() is not none }
+}
+
 // A plan for a small round cookie that has been eased into this loop, as a faulty planner might.
 pub fn ending_in(line: [Vec2]) -> Plan {
   Plan { ..Plan([disk(vec2(100, 100), 20)], 4.5, line[0]), line, rounds: easing_rounds }

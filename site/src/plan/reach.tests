@@ -79,11 +79,11 @@ test "each nozzle stops at a neck that's a little too narrow, however it lies" {
   expect not gets_across(short_neck(2 * width - 0.5), width, lie)
 }
 
-test "each nozzle gets through a neck with over a millimeter to spare, however it lies" {
+test "each nozzle gets through a neck with a little to spare, however it lies" {
   set_time_limit(120s)
   (width, lie) = (each(Nozzle.all).width, each(lies()))
-  expect gets_across(long_neck(2 * width + 1.02), width, lie)
-  expect gets_across(short_neck(2 * width + 1.02), width, lie)
+  expect gets_across(long_neck(2 * width + 0.3), width, lie)
+  expect gets_across(short_neck(2 * width + 0.3), width, lie)
 }
 
 test "a 9.9 mm neck has room for two passes of 4.5 mm" {

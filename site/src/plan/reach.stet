@@ -2,6 +2,7 @@
 // wide as a coin whose radius is the bead's width, so that's wherever such a coin can slide from
 // the start.
 import shading { Vec2 }
+import ../rules/shape { columns }
 import ./contours
 import ./curve
 import ./field { Field, cell_count, center_of, flood }
@@ -11,13 +12,34 @@ import ./field { Field, cell_count, center_of, flood }
 pub data Reach { room: Field, stranded: List<Bool>, marks: List<Vec2> }
 
 pub fn Reach.new(depths: Field, width: F32, start: Vec2) -> Reach {
-  var room = contours.distances(coin_centers(depths, width, start), width, field.board_size.y)
-  for edit value in room.values { value += width }
+  centers = coin_centers(with_peaks(depths), width, start)
+  var room = contours.distances(centers, width, field.board_size.y)
+
+  // A cell stands in for a peak that's beside it, so a coin there may stick out of the dough.
+  for cell, depth in depths.values { room.values[cell] = min(room.values[cell] + width, depth) }
 
   // A coin doesn't get into the tip of a corner either, so a lobe has to lead well away from it.
   far_cells = cells_where(cell => depths.values[cell] > 0 and room.values[cell] < -width)
   stranded = flood(far_cells, cell => depths.values[cell] > 0 and room.values[cell] < -0.5)
   Reach { room, stranded, marks: deepest_places(stranded, depths) }
+}
+
+// The middle of a neck is a sharp ridge, which mostly runs between two cells. This extends the
+// slope on each side to where they meet, and gives that depth to the nearer cell.
+fn with_peaks(depths: Field) -> Field {
+  var peaks = depths
+  for cell in cells_where(cell => depths.values[cell] > 0) {
+    for offset in [1, columns] {
+      (near, far) = (depths.values[cell], depths.values[cell + offset])
+      (rise, fall) = (near - depths.values[cell - offset], far - depths.values[cell + 2 * offset])
+      if rise <= 0 or fall <= 0 or not (-fall < far - near < rise) { continue }
+      share = (far - near + fall) / (rise + fall)
+      nearer = if share < 0.5 { cell } else { cell + offset }
+      peaks.values[nearer] = max(peaks.values[nearer], near + rise * share)
+    }
+  }
+
+  peaks
 }
 
 // The depths, with every place that the coin can't slide to made too shallow for it.
@@ -66,8 +88,9 @@ pub fn Reach.rings(self, width: F32) -> List<List<Vec2>> {
     loops = contours.loops_at(deeper, -rounding)
     if loops.is_empty() { return rings }
     for places in loops {
-      // The bead can't turn tightly enough for a ring that's any shorter than this.
-      if curve.loop_length(places) > 2.7 * width {
+      // The bead can't turn tightly enough for a ring that's any shorter than this. But there's
+      // room for an outermost one, however short the grid makes it.
+      if level < width or curve.loop_length(places) > 2.7 * width {
         rings.push(curve.respaced(places, width / steps_per_width))
       }
     }

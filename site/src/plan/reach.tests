@@ -99,9 +99,20 @@ test "pieces that are a millimeter apart stay apart, however they lie" {
   expect not gets_across(two_pieces(1.001), each(Nozzle.all).width, each(lies()))
 }
 
-// README.md gives this limit.
-test "a narrower gap isn't seen if it runs between the centers of the squares" {
-  expect gets_across(two_pieces(0.98), 4.5, Lie { middle: vec2(150, 115), along: vec2(1, 0) })
+const between_centers = Lie { middle: vec2(150, 115), along: vec2(1, 0) }
+
+test "a gap is seen even if it runs between the centers of the squares" {
+  expect not gets_across(two_pieces(0.98), 4.5, between_centers)
+}
+
+// Two round pieces that barely overlap. Their outlines meet in a sharp notch on each side.
+fn notched_neck(neck: F32, radius: F32) -> List<Stroke> {
+  offset = (radius * radius - neck * neck / 4).sqrt()
+  [disk(vec2(-offset, 0), radius), disk(vec2(offset, 0), radius)]
+}
+
+test "a neck between two notches is as narrow as it was drawn" {
+  expect not gets_across(notched_neck(6, 40), 4.5, between_centers)
 }
 
 test "the start decides which side of a neck is stranded" {

@@ -98,7 +98,7 @@ test "a start that's on the dough gets all that the coin can slide to from there
   expect fault_from_inside(each(24..48)) is none
 }
 
-test "the bead's edge overhangs a sharp inside corner by less than half a millimeter" {
+test "the bead's edge overhangs a sharp inside corner by less than a tenth of a millimeter" {
   expect fault_in_scribbles(each(322, 768)) is none
 }
 

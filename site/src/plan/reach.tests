@@ -70,13 +70,11 @@ fn short_neck(neck: F32) -> List<Stroke> {
   [rope([vec2(-40, 0), vec2(40, 0)], 20, 20)] + slits
 }
 
-// The grid blunts the ends of the slits, so it can take a short neck for nearly 0.4 mm wider than
-// it is.
 test "each nozzle stops at a neck that's a little too narrow, however it lies" {
   set_time_limit(120s)
   (width, lie) = (each(Nozzle.all).width, each(lies()))
   expect not gets_across(long_neck(2 * width - 0.2), width, lie)
-  expect not gets_across(short_neck(2 * width - 0.5), width, lie)
+  expect not gets_across(short_neck(2 * width - 0.3), width, lie)
 }
 
 test "each nozzle gets through a neck with a little to spare, however it lies" {
@@ -99,6 +97,30 @@ test "pieces that are a millimeter apart stay apart, however they lie" {
   expect not gets_across(two_pieces(1.001), each(Nozzle.all).width, each(lies()))
 }
 
+// A slit that's been covered again, all but a strip along one side.
+fn patched_slit(gap: F32) -> List<Stroke> {
+  slit = [vec2(0, -60), vec2(0, 60)]
+  [
+    disk(vec2(0, 0), 55),
+    rope(slit, 3.5, 3.5).cutting(),
+    rope(slit.map(place => place + vec2(5.5 + gap, 0)), 9, 9),
+  ]
+}
+
+test "so do pieces with the thinnest crack between them, whichever strokes left it" {
+  set_time_limit(120s)
+  (gap, lie) = (F32(each(0.01, 0.5)), each(lies()))
+  expect not gets_across(two_pieces(gap), Nozzle.broad.width, lie)
+  expect not gets_across(patched_slit(gap), Nozzle.broad.width, lie)
+}
+
+test "pieces that overlap at all are one, and show no seam" {
+  set_time_limit(120s)
+  lie = each(lies())
+  expect gets_across(two_pieces(-0.01), Nozzle.broad.width, lie)
+  expect gets_across(patched_slit(-0.01), Nozzle.broad.width, lie)
+}
+
 const between_centers = Lie { middle: vec2(150, 115), along: vec2(1, 0) }
 
 test "a gap is seen even if it runs between the centers of the squares" {
@@ -113,6 +135,13 @@ fn notched_neck(neck: F32, radius: F32) -> List<Stroke> {
 
 test "a neck between two notches is as narrow as it was drawn" {
   expect not gets_across(notched_neck(6, 40), 4.5, between_centers)
+}
+
+test "each nozzle's limit is the same between notches, however sharp they are" {
+  set_time_limit(120s)
+  (width, radius, lie) = (each(Nozzle.all).width, F32(each(25, 70)), each(lies()))
+  expect not gets_across(notched_neck(2 * width - 0.3, radius), width, lie)
+  expect gets_across(notched_neck(2 * width + 0.3, radius), width, lie)
 }
 
 test "the start decides which side of a neck is stranded" {

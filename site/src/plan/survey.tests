@@ -20,22 +20,30 @@ fn spot_at(place: Vec2) -> Int {
 
 fn half_mm(mm: F32, most: Int) -> Int { (mm * 2).round().to_int_clamped(0, most) }
 
-// `slate_gap` is how far each spot is from open slate, which leaves out slivers: a bare spot only
-// counts if it's part of a bare square a millimeter wide. `bare_gap` counts every bare spot.
-pub type Survey { bare_gap: List<F32>, slate_gap: List<F32> }
+// Every place is within this far of a spot.
+const blur = 0.36
+
+// `bare_gap` is how far each spot is from a bare one. A crack can run between the spots, so
+// `doubt_gap` is how far each is from a spot that may have anything bare within `blur` of it.
+pub type Survey { bare_gap: List<F32>, doubt_gap: List<F32> }
 
 pub fn Survey.new(strokes: [Stroke]) -> Survey {
-  var is_dough = List.filled(spot_count, false)
+  Survey {
+    bare_gap: gaps_from(bare_spots(strokes, 0)),
+    doubt_gap: gaps_from(bare_spots(strokes, blur)),
+  }
+}
+
+// The spots that are bare if each stroke of dough is thinner by `slack`, and each cut is wider.
+fn bare_spots(strokes: [Stroke], slack: F32) -> List<Bool> {
+  var is_bare = List.filled(spot_count, true)
   for stroke in strokes {
-    visit_spots(stroke, spot => is_dough[spot] = stroke.effect == :add and is_on_slate(spot))
+    is_cut = stroke.effect == :cut
+    swelling = if is_cut { slack } else { -slack }
+    visit_spots(stroke, swelling, spot => is_bare[spot] = is_cut or not is_on_slate(spot))
   }
 
-  dough_gap = gaps_from(is_dough)
-  middle_gap = gaps_from(dough_gap.map(gap => gap > 0.75))
-  Survey {
-    bare_gap: gaps_from(is_dough.map(is_covered => not is_covered)),
-    slate_gap: gaps_from(middle_gap.map(gap => gap < 0.75)),
-  }
+  is_bare
 }
 
 // Dough stops short of the board's border.
@@ -43,10 +51,10 @@ fn is_on_slate(spot: Int) -> Bool {
   3.5 < place_of(spot).x < 296.5 and 3.5 < place_of(spot).y < 226.5
 }
 
-fn visit_spots(stroke: Stroke, visit: fn(Int)) {
+fn visit_spots(stroke: Stroke, swelling: F32, visit: fn(Int)) {
   count = stroke.places.size
   radii = List.filled_by(count, i => {
-    stroke.first_radius
+    swelling + stroke.first_radius
       + (stroke.last_radius - stroke.first_radius) * F32(i) / F32(max(count - 1, 1))
   })
 
@@ -141,9 +149,8 @@ fn slide(fits: fn(Int) -> Bool, is_seed: fn(Int) -> Bool) -> List<Bool> {
 
 // ## Judging a bead
 
-// The planner's grid rounds off a sharp inside corner, so the bead's edge may overhang one this
-// far.
-const overhang = 0.5
+// The planner finds the tip of a notch to within this, so the bead's edge may overhang it as far.
+const overhang = 0.1
 
 // Neither grid is exact. So the bead has to go wherever a coin can whose radius is this much more
 // than the rule's, and mustn't go where even one that's this much less can't.
@@ -151,7 +158,7 @@ const larger_by = 1
 const smaller_by = 0.5
 
 pub fn Survey.fault(self, knots: [Knot], reached: Reach, width: F32, start: Vec2) -> Text? {
-  is_roomy = @bare_gap.map(gap => gap > width + larger_by)
+  is_roomy = @doubt_gap.map(gap => gap + blur > width + larger_by)
   must_reach = slide(spot => is_roomy[spot], spot => spot == spot_at(start))
 
   // A start that the coin doesn't fit at stands for the nearest place where it does.
@@ -162,14 +169,14 @@ pub fn Survey.fault(self, knots: [Knot], reached: Reach, width: F32, start: Vec2
 
   coin_gap = gaps_from(
     slide(
-      spot => @slate_gap[spot] > width - smaller_by,
+      spot => @bare_gap[spot] > width - smaller_by,
       spot => (place_of(spot) - start).length() < nearest + 1,
     )
   )
   var is_near_bead = List.filled(spot_count, false)
   for knot in knots {
     if coin_gap[spot_at(knot.place)] > width { return "it gets past a neck {at(knot.place)}" }
-    if spots_near(knot.place, knot.radius - overhang).any(spot => @slate_gap[spot] == 0) {
+    if spots_near(knot.place, knot.radius - overhang).any(spot => @bare_gap[spot] == 0) {
       return "it lies on the slate {at(knot.place)}"
     }
 

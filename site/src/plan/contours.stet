@@ -59,8 +59,18 @@ fn crossing(heights: Field, level: F32, edge: Int) -> Vec2 {
 
 // How far each cell is from the contour at `level`, up to `limit`. It's negative on lower ground.
 pub fn distances(heights: Field, level: F32, limit: F32) -> Field {
+  var signed = distances_from(loops_at(heights, level).flat_map(places => places), limit)
+  for cell, height in heights.values {
+    if height <= level { signed.values[cell] = -signed.values[cell] }
+  }
+
+  signed
+}
+
+// How far each cell is from the nearest of these points, up to `limit`.
+pub fn distances_from(take points: List<Vec2>, limit: F32) -> Field {
   var search = Search {
-    points: loops_at(heights, level).flat_map(places => places),
+    points,
     nearest: List.filled(cell_count, 0),
     squared: List.filled(cell_count, limit * limit),
   }
@@ -70,12 +80,7 @@ pub fn distances(heights: Field, level: F32, limit: F32) -> Field {
     search.offer_around(cell, search.nearest[cell])
   }
 
-  values = List.filled_by(cell_count, cell => {
-    distance = search.squared[cell].sqrt()
-    if heights.values[cell] > level { distance } else { -distance }
-  })
-
-  Field { values }
+  Field { values: search.squared.map(squared => squared.sqrt()) }
 }
 
 // Each cell keeps the nearest of the points that it has been offered, and its squared distance from
@@ -99,6 +104,3 @@ fn Search.offer(edit self, cell: Int, point: Int) {
   (@nearest[cell], @squared[cell]) = (point, squared)
   @improved.push_back(cell)
 }
-
-// How far each cell is inside the dough.
-pub fn depths(dough: Field) -> Field { distances(dough, 0, F32(rows)) }

@@ -11,8 +11,8 @@ test "a doughnut has two outlines, of the right lengths" {
   expect lengths == [314, 126]
 }
 
-test "depths match the true distance from the nearer outline" {
-  for cell, depth in depths(doughnut()).values {
+test "distances match the true distance from the nearer outline" {
+  for cell, depth in distances(doughnut(), 0, 230).values {
     radius = (center_of(cell) - center).length()
     exact = min(50 - radius, radius - 20)
 

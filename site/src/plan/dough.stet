@@ -34,49 +34,78 @@ pub fn patch(outline: [Vec2], radius: F32) -> Stroke {
 
 pub fn Stroke.cutting(self) -> Stroke { Stroke { ..self, effect: :cut } }
 
-// A field that's positive wherever the strokes leave dough.
+// A field that's positive wherever the strokes leave dough. Near an edge, it's no steeper than the
+// distance from that edge. It can miss a crack that runs between the cells' centers.
 pub fn rolled_out(strokes: [Stroke]) -> Field {
   var dough = Field.filled(-edge_width)
   for stroke in strokes {
-    for i in 0..stroke.places.size { stroke.press_segment(edit dough, max(i - 1, 0), i) }
-    if stroke.is_filled {
-      stroke.press_segment(edit dough, stroke.places.size - 1, 0)
-      for row in margin..rows - margin { stroke.fill_row(edit dough, row) }
+    for link in stroke.links() {
+      link.visit_cells(cell => stroke.press(edit dough, cell, link.depth_at(center_of(cell))))
     }
+
+    stroke.visit_enclosed(cell => stroke.press(edit dough, cell, edge_width))
   }
 
   dough
+}
+
+// One straight piece of a rope.
+pub data Link { from: Vec2, to: Vec2, from_radius: F32, to_radius: F32 }
+
+pub fn Stroke.links(self) -> List<Link> {
+  count = if @is_filled { @places.size } else { max(@places.size - 1, 1) }
+  List.filled_by(count, i => {
+    next = (i + 1) % @places.size
+    Link {
+      from: @places[i],
+      to: @places[next],
+      from_radius: @radius_at(i),
+      to_radius: @radius_at(next),
+    }
+  })
 }
 
 fn Stroke.radius_at(self, index: Int) -> F32 {
   mix(@first_radius, @last_radius, F32(index) / F32(max(@places.size - 1, 1)))
 }
 
-fn Stroke.press_segment(self, edit dough: Field, first: Int, second: Int) {
-  (from, to) = (@places[first], @places[second])
-  (from_radius, to_radius) = (@radius_at(first), @radius_at(second))
-  reach = max(from_radius, to_radius) + edge_width
-  (low, high) = (from.min(to) - reach, from.max(to) + reach)
+// Visits each cell that's in the link or near its edge, and some that are farther off.
+pub fn Link.visit_cells(self, visit: fn(Int)) {
+  reach = max(@from_radius, @to_radius) + edge_width
+  (low, high) = (@from.min(@to) - reach, @from.max(@to) + reach)
   for row in row_at(low.y)..row_at(high.y) {
-    for column in column_at(low.x)..column_at(high.x) {
-      cell = row * columns + column
-      share = deepest_share(center_of(cell) - from, to - from, to_radius - from_radius)
-      distance = (center_of(cell) - from.mix(to, share)).length()
-      @press(edit dough, cell, mix(from_radius, to_radius, share) - distance)
-    }
+    for column in column_at(low.x)..column_at(high.x) { visit(row * columns + column) }
   }
 }
 
-// A tapered segment is a row of disks. This says how far along it the one is that holds `offset`
-// most deeply, which is a little toward the wide end from the nearest.
-fn deepest_share(offset: Vec2, span: Vec2, widening: F32) -> F32 {
-  side_length = max(span.length_squared() - widening * widening, 1e-6).sqrt()
-  lean = span.cross(offset).abs() * widening / side_length
-  ((offset.dot(span) + lean) / max(span.length_squared(), 1e-6)).clamp(0, 1)
+// This is negative outside the link.
+pub fn Link.depth_at(self, place: Vec2) -> F32 {
+  share = deepest_share(place - @from, @to - @from, @to_radius - @from_radius)
+  mix(@from_radius, @to_radius, share) - (place - @from.mix(@to, share)).length()
 }
 
-// Fills wherever the outline winds round, so one that overlaps itself leaves no accidental holes.
-fn Stroke.fill_row(self, edit dough: Field, row: Int) {
+// A tapered link is a row of disks. This says how far along it the one is that holds `offset`
+// most deeply, which is a little toward the wide end from the nearest.
+fn deepest_share(offset: Vec2, span: Vec2, widening: F32) -> F32 {
+  side_squared = span.length_squared() - widening * widening
+
+  // In a short link, the disk at one end holds all the others.
+  if side_squared < 1e-6 {
+    return if widening > 0 { 1 } else { 0 }
+  }
+
+  lean = span.cross(offset).abs() * widening / side_squared.sqrt()
+  ((offset.dot(span) + lean) / span.length_squared()).clamp(0, 1)
+}
+
+// Visits each cell that a filled stroke winds round, so an outline that overlaps itself leaves no
+// accidental holes.
+pub fn Stroke.visit_enclosed(self, visit: fn(Int)) {
+  if not @is_filled { return }
+  for row in margin..rows - margin { @visit_enclosed_row(row, visit) }
+}
+
+fn Stroke.visit_enclosed_row(self, row: Int, visit: fn(Int)) {
   y = F32(row) + 0.5
   var crossings = List<(Int, Int)>()
   for i, from in @places {
@@ -89,7 +118,7 @@ fn Stroke.fill_row(self, edit dough: Field, row: Int) {
   var winding = 0, left = 0
   for (right, turn) in crossings.sorted() {
     if winding != 0 {
-      for column in left..right { @press(edit dough, row * columns + column, edge_width) }
+      for column in left..right { visit(row * columns + column) }
     }
 
     (winding, left) = (winding + turn, right)

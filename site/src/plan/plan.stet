@@ -2,12 +2,12 @@
 import shading { Vec2 }
 import ../rules/route { Route }
 import ./bead { Bead, to_point }
-import ./contours
 import ./curve
 import ./dough { Stroke }
 import ./field { Field }
 import ./reach { Reach, steps_per_width }
 import ./relax
+import ./rim
 import ./splice { Joint }
 
 pub const easing_rounds = 40
@@ -24,7 +24,7 @@ pub type Plan {
 }
 
 pub fn Plan.new(strokes: [Stroke], width: F32, start: Vec2) -> Plan {
-  depths = contours.depths(dough.rolled_out(strokes))
+  depths = rim.depths(strokes)
   reachable = Reach(depths, width, start)
   rings = reachable.rings(width)
   splice.Spliced { line, joints } = splice.spliced(rings, width, start)

@@ -1,13 +1,12 @@
 import shading { direction, vec2 }
 import ../nozzle { Nozzle }
-import ./dough { Stroke, disk, patch, rolled_out, rope }
+import ./dough { Stroke, disk, patch, rope }
+import ./rim
 
 const left = vec2(80, 100)
 const right = vec2(200, 130)
 
-fn reach_of(strokes: [Stroke], start: Vec2) -> Reach {
-  Reach(contours.depths(rolled_out(strokes)), 5, start)
-}
+fn reach_of(strokes: [Stroke], start: Vec2) -> Reach { Reach(rim.depths(strokes), 5, start) }
 
 fn dumbbell(neck: F32) -> List<Stroke> {
   [disk(left, 40), disk(right, 30), rope([left, right], neck / 2, neck / 2)]
@@ -31,7 +30,7 @@ test "the limit is twice the bead's width, where the grid measures a neck exactl
   neck = 2 * width + F32(each(-0.2, 0.2))
   (from, to) = (vec2(80, 100.5), vec2(200, 100.5))
   strokes = [disk(from, 30), disk(to, 30), rope([from, to], neck / 2, neck / 2)]
-  reach = Reach(contours.depths(rolled_out(strokes)), width, from)
+  reach = Reach(rim.depths(strokes), width, from)
   expect reach.stranded[field.cell_at(to)] == (neck < 2 * width)
 }
 
@@ -54,7 +53,7 @@ fn gets_across(strokes: [Stroke], width: F32, lie: Lie) -> Bool {
     Stroke { ..stroke, places: stroke.places.map(place => lie.middle + place.rotate(lie.along)) }
   })
 
-  reach = Reach(contours.depths(rolled_out(laid)), width, lie.middle - lie.along * 40)
+  reach = Reach(rim.depths(laid), width, lie.middle - lie.along * 40)
   not reach.stranded[field.cell_at(lie.middle + lie.along * 40)]
 }
 

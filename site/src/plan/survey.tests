@@ -54,7 +54,8 @@ fn is_on_slate(spot: Int) -> Bool {
 fn visit_spots(stroke: Stroke, swelling: F32, visit: fn(Int)) {
   count = stroke.places.size
   radii = List.filled_by(count, i => {
-    swelling + stroke.first_radius
+    swelling
+      + stroke.first_radius
       + (stroke.last_radius - stroke.first_radius) * F32(i) / F32(max(count - 1, 1))
   })
 

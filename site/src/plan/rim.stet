@@ -1,0 +1,98 @@
+// The edge of the dough, as it was drawn. A crack or the tip of a notch can be far thinner than the
+// grid, but it always lies along the rim of some stroke. So this probes beside each of those rims.
+import math { tau }
+import shading { Vec2, direction }
+import ../rules/shape { rows }
+import ./contours
+import ./dough { Link, Stroke }
+import ./field { Field, cell_at, cell_count }
+
+// Probes are this far apart along a rim, and this far to the bare side of it.
+const spacing = 0.1
+const standoff: F32 = 0.002
+
+// All of a square is within this far of its center.
+const square_reach = 0.75
+
+// How far each cell is inside the dough. It's negative on the slate.
+pub fn depths(strokes: [Stroke]) -> Field {
+  rough = dough.rolled_out(strokes)
+  to_bare = contours.distances_from(bare_places(strokes, rough), F32(rows))
+  var result = contours.distances(rough, 0, F32(rows))
+  for cell, distance in to_bare.values { result.values[cell] = min(result.values[cell], distance) }
+  result
+}
+
+type Probe { place: Vec2, is_bare: Bool = true }
+
+// Each probe is kept with its square, and the strokes are then pressed onto it in turn.
+fn bare_places(strokes: [Stroke], rough: Field) -> List<Vec2> {
+  var probes = List.filled(cell_count, List<Probe>())
+  for stroke in strokes {
+    visit_rim(stroke, place => {
+      cell = cell_at(place)
+      if rough.values[cell].abs() < square_reach { probes[cell].push(Probe { place }) }
+    })
+  }
+
+  for stroke in strokes {
+    is_cut = stroke.effect == :cut
+    for link in stroke.links() {
+      link.visit_cells(
+        cell => for edit probe in probes[cell] {
+          if probe.is_bare != is_cut and link.depth_at(probe.place) > 0 { probe.is_bare = is_cut }
+        }
+      )
+    }
+
+    // Where an outline passes through a square, its links have covered all of that square.
+    stroke.visit_enclosed(cell => for edit probe in probes[cell] { probe.is_bare = is_cut })
+  }
+
+  probes.flat_map(group => group.filter(probe => probe.is_bare).map(probe => probe.place))
+}
+
+// Goes round both ends of the rope, along both sides of each link, and round each bend.
+fn visit_rim(stroke: Stroke, visit: fn(Vec2)) {
+  offset = if stroke.effect == :add { standoff } else { -standoff }
+  links = stroke.links()
+  (first, last) = (links[0], links[links.size - 1])
+  visit_arc(first.from, first.from_radius + offset, 0, tau, visit)
+  visit_arc(last.to, last.to_radius + offset, 0, tau, visit)
+  for i, link in links {
+    next = links[min(i + 1, links.size - 1)]
+    turn = heading(next) - heading(link)
+    bend = turn - tau * (turn / tau).round()
+    (from_radius, to_radius) = (link.from_radius + offset, link.to_radius + offset)
+    for side in [F32(-1), 1] {
+      angle = heading(link) + side * flare(link)
+      outward = direction(angle)
+      visit_line(link.from + outward * from_radius, link.to + outward * to_radius, visit)
+      visit_arc(link.to, to_radius, angle, bend + side * (flare(next) - flare(link)), visit)
+    }
+  }
+}
+
+fn heading(link: Link) -> F32 { (link.to.y - link.from.y).atan2(link.to.x - link.from.x) }
+
+// How far each side of a link faces away from its heading. It's a right angle unless it tapers.
+fn flare(link: Link) -> F32 {
+  ((link.from_radius - link.to_radius) / max((link.to - link.from).length(), 1e-6)).clamp(-1, 1)
+    .acos()
+}
+
+fn visit_line(from: Vec2, to: Vec2, visit: fn(Vec2)) {
+  visit_shares((to - from).length(), share => visit(from.mix(to, share)))
+}
+
+fn visit_arc(center: Vec2, radius: F32, angle: F32, sweep: F32, visit: fn(Vec2)) {
+  visit_shares(
+    radius * sweep.abs(),
+    share => visit(center + direction(angle + sweep * share) * radius),
+  )
+}
+
+fn visit_shares(length: F32, visit: fn(F32)) {
+  count = (length / spacing).ceil().to_int_clamped()
+  for i in 0..count { visit(F32(i) / F32(count)) }
+}

@@ -166,3 +166,18 @@ test "a speck of dough is either piped or marked, wherever it lies" {
 pub fn ending_in(line: [Vec2]) -> Plan {
   Plan { ..Plan([disk(vec2(100, 100), 20)], 4.5, line[0]), line, rounds: easing_rounds }
 }
+
+test "the check refuses a line that crosses a thin crack" {
+  strokes = [F32(79.85), 120.15].map(x => rope([vec2(x, 80), vec2(x, 120)], 20, 20))
+  plan = Plan(strokes, 4.5, vec2(90, 90))
+  right = F32(each(95, 110))
+  line = [
+    vec2(90, 90),
+    vec2(right, 90),
+    vec2(right, 110),
+    vec2(90, 110),
+    vec2(90, 96),
+    vec2(90, 93),
+  ]
+  expect (Plan { ..plan, line }.bead() is none) == (right > 100)
+}

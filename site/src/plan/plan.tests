@@ -37,7 +37,9 @@ fn eased(strokes: [Stroke], width: F32, start: Vec2) -> Plan {
 pub fn fault(strokes: [Stroke], width: F32, start: Vec2) -> Text? {
   plan = eased(strokes, width, start)
   if fault_in_picture(plan, width) is some(found) { return found }
-  Survey(strokes).fault(plan.bead()?.knots else [], plan.reach, width, start)
+  model = Survey(strokes)
+  if model.fault_in_squares(plan.depths.shape()) is some(found) { return found }
+  model.fault(plan.bead()?.knots else [], plan.reach, width, start)
 }
 
 // This judges the bead by the cookie as it's drawn, which is from the planner's own depths and

@@ -1,6 +1,7 @@
 // A slow, plain model of a cookie, for judging the planner. It's worked out from the strokes alone,
 // at spots half a millimeter apart, and calls none of the planner's code.
 import shading { Vec2, vec2 }
+import ../rules/shape { Shape }
 import ./bead { Knot }
 import ./dough { Stroke }
 import ./reach { Reach }
@@ -202,6 +203,17 @@ pub fn Survey.fault(self, knots: [Knot], reached: Reach, width: F32, start: Vec2
   reached.marks
     .first_where(sign => @bare_gap[spot_at(sign)] == 0 or must_reach[spot_at(sign)])
     .map(sign => "there's a stray sign {at(sign)}")
+}
+
+// The check trusts these squares, so they have to be dough all over.
+pub fn Survey.fault_in_squares(self, squares: Shape) -> Text? {
+  for spot in 0..spot_count {
+    is_taken = squares.has(spot % across / 2, spot / across / 2)
+    if is_taken and @bare_gap[spot] == 0 { return "a square has slate in it {at(place_of(spot))}" }
+    if not is_taken and @doubt_gap[spot] > 2 { return "a square is left out {at(place_of(spot))}" }
+  }
+
+  none
 }
 
 // The middle of the largest circle that fits in the dough, or of one that's large enough.

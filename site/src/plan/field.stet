@@ -6,6 +6,9 @@ import ../rules/shape { Shape, columns, rows }
 pub const cell_count = columns * rows
 pub const board_size: Vec2 = vec2(F32(columns), F32(rows))
 
+// All of a square is within this far of its center, with a little to spare.
+pub const square_reach = 0.75
+
 // Adding these to a cell gives the eight around it, as long as it isn't on the border.
 pub const neighbor_offsets = [
   -1,
@@ -50,8 +53,10 @@ pub fn Field.uphill(self, place: Vec2) -> Vec2 {
     .normalize_or_zero()
 }
 
-// The squares where the field is positive.
-pub fn Field.shape(self) -> Shape { Shape { squares: @values.map(value => value > 0) } }
+// The squares that are dough all over, if these are its depths.
+pub fn Field.shape(self) -> Shape {
+  Shape { squares: @values.map(value => value > square_reach) }
+}
 
 // Marks the seeds, and every cell that can be reached from them through open cells.
 pub fn flood(take seeds: List<Int>, is_open: fn(Int) -> Bool) -> List<Bool> {

@@ -5,14 +5,11 @@ import shading { Vec2, direction }
 import ../rules/shape { rows }
 import ./contours
 import ./dough { Link, Stroke }
-import ./field { Field, cell_at, cell_count }
+import ./field { Field, cell_at, cell_count, square_reach }
 
 // Probes are this far apart along a rim, and this far to the bare side of it.
 const spacing = 0.1
 const standoff: F32 = 0.002
-
-// All of a square is within this far of its center.
-const square_reach = 0.75
 
 // How far each cell is inside the dough. It's negative on the slate.
 pub fn depths(strokes: [Stroke]) -> Field {

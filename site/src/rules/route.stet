@@ -1,6 +1,6 @@
 // The line that the nozzle follows. The planner may propose any points at all, but they only become
 // a Route, which is all that can be piped, by passing the check here.
-import ./segment { Bounds, Point, Segment, are_apart, place, ticks_per_mm }
+import ./segment { Bounds, Point, Segment, are_apart, is_in_square, place, ticks_per_mm }
 import ./shape { Shape, columns, rows }
 
 // The search for crossings looks at this many steps at once, and skips them if they're far away.
@@ -14,7 +14,7 @@ pub type Route { pub readonly points: List<Point>, pub readonly shape: Shape }
 spec fn is_lawful(points: [Point], shape: Shape) -> Bool {
   points.size >= 2
     and (every i in 0..points.size - 1 { points[i] != points[i + 1] })
-    and (every i in 0..points.size - 1 { shape.covers(step(points, i).bounds()) })
+    and (every i in 0..points.size - 1 { shape.covers(step(points, i)) })
     and (every i in 0..points.size - 2 { step(points, i).leads_on_to(points[i + 2]) })
     and (every i in 0..points.size - 1 { is_clear_of_earlier_steps(points, i) })
 }
@@ -33,7 +33,7 @@ pub fn Route.checked(points: [Point], shape: Shape) -> Route? {
 
   if points.size < 2 { return none }
   for i in 0..points.size - 1 {
-    if points[i] == points[i + 1] or not shape.covers(step(points, i).bounds()) { return none }
+    if points[i] == points[i + 1] or not shape.covers(step(points, i)) { return none }
   }
 
   for i in 0..points.size - 2 {
@@ -136,8 +136,5 @@ pub proof fn never_leaves_the_shape(
   claim 0 <= column < columns and 0 <= row < rows and route.shape.squares[row * columns + column]
 
   segment.stays_in_bounds(step(route.points, index), share, whole)
-}
-
-spec fn is_in_square(spot: (Int, Int), column: Int, row: Int, side: Int) -> Bool {
-  column * side <= spot.0 < (column + 1) * side and row * side <= spot.1 < (row + 1) * side
+  segment.never_passes_by_its_own_square(step(route.points, index), share, whole, column, row)
 }

@@ -30,6 +30,12 @@ test "a line may not jump a hole, or run off the board" {
   expect not is_accepted([(29_000, 50), (30_000, 50)])
 }
 
+test "a line may pass a hole's corner, but not clip it" {
+  expect is_accepted([(4899, 4100), (5100, 3899)]) and is_accepted([(5001, 3900), (5201, 4100)])
+  expect not is_accepted([(4900, 4100), (5100, 3900)])
+  expect not is_accepted([(4999, 3900), (5199, 4100)])
+}
+
 test "a crossing is found however long ago the line passed that way" {
   crossed = each(0, 63, 64, 127, 128, 190)
   road = List.filled_by(200, i => (i * 10, 100)) + [(1990, 200), (crossed * 10 + 5, 200)]

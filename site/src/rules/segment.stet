@@ -53,6 +53,14 @@ pub fn Segment.leads_on_to(self, next: Point) -> Bool {
   @side_of(next) != 0 or onward > 0
 }
 
+// Whether the segment's line stays out of this square of the board. That's so if the square's
+// center is farther to one side of it than any corner is from the center.
+pub fn Segment.passes_by(self, column: Int, row: Int) -> Bool {
+  (across, down, half) = (@to.x - @from.x, @to.y - @from.y, ticks_per_mm / 2)
+  (x, y) = (column * ticks_per_mm + half - @from.x, row * ticks_per_mm + half - @from.y)
+  (across * y - down * x).abs() > half * (across.abs() + down.abs())
+}
+
 // The place that's `share` out of `whole` of the way along a segment, multiplied by `whole`.
 pub spec fn place(segment: Segment, share: Int, whole: Int) -> (Int, Int) {
   (
@@ -108,6 +116,39 @@ pub proof fn a_turn_shares_only_its_corner(
   // A step that stalls leads on to nothing.
   prove across != 0 or down != 0
   prove squared > 0
+}
+
+pub spec fn is_in_square(spot: (Int, Int), column: Int, row: Int, side: Int) -> Bool {
+  column * side <= spot.0 < (column + 1) * side and row * side <= spot.1 < (row + 1) * side
+}
+
+// This is the harm that `passes_by` has to rule out.
+pub proof fn never_passes_by_its_own_square(
+  segment: Segment,
+  share: Int,
+  whole: Int,
+  column: Int,
+  row: Int,
+) {
+  require 0 <= share <= whole
+  require is_in_square(place(segment, share, whole), column, row, ticks_per_mm * whole)
+  claim not segment.passes_by(column, row)
+
+  (across, down) = (segment.to.x - segment.from.x, segment.to.y - segment.from.y)
+  half = ticks_per_mm / 2
+  (x, y) = (column * ticks_per_mm + half, row * ticks_per_mm + half)
+  spot = place(segment, share, whole)
+  (right, below) = (x * whole - spot.0, y * whole - spot.1)
+  side = across * (y - segment.from.y) - down * (x - segment.from.x)
+
+  // The center is as far to the side of the place as it is of the whole line.
+  prove side * whole == across * below - down * right
+
+  // The center is within half a square of the place, each way.
+  prove whole > 0 and right.abs() <= half * whole and below.abs() <= half * whole
+  prove (across * below).abs() <= across.abs() * half * whole
+  prove (down * right).abs() <= down.abs() * half * whole
+  prove (side * whole).abs() <= half * (across.abs() + down.abs()) * whole
 }
 
 pub proof fn stays_in_bounds(segment: Segment, share: Int, whole: Int) {

@@ -1,5 +1,6 @@
-// The shape to be filled, as the squares of the board that it covers. Each is a millimeter wide.
-import ./segment { Bounds, ticks_per_mm }
+// The shape to be filled, as the squares of the board that are wholly in it. Each is a millimeter
+// wide.
+import ./segment { Segment, ticks_per_mm }
 
 pub const columns = 300
 pub const rows = 230
@@ -11,14 +12,18 @@ pub fn Shape.has(self, column: Int, row: Int) -> Bool {
   0 <= column < columns and 0 <= row < rows and @squares[row * columns + column]
 }
 
-pub fn Shape.covers(self, bounds: Bounds) -> Bool {
-  claim result == every row in bounds.top / ticks_per_mm..=bounds.bottom / ticks_per_mm {
-    every column in bounds.left / ticks_per_mm..=bounds.right / ticks_per_mm { @has(column, row) }
+pub fn Shape.covers(self, step: Segment) -> Bool {
+  spec box = step.bounds()
+  claim result == every row in box.top / ticks_per_mm..=box.bottom / ticks_per_mm {
+    every column in box.left / ticks_per_mm..=box.right / ticks_per_mm {
+      @has(column, row) or step.passes_by(column, row)
+    }
   }
 
+  bounds = step.bounds()
   for row in bounds.top / ticks_per_mm..=bounds.bottom / ticks_per_mm {
     for column in bounds.left / ticks_per_mm..=bounds.right / ticks_per_mm {
-      if not @has(column, row) { return false }
+      if not @has(column, row) and not step.passes_by(column, row) { return false }
     }
   }
 

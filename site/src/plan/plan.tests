@@ -116,6 +116,26 @@ test "two hairpins that face each other across a neck aren't pinched together" {
   expect fault_in_scribbles(355) is none
 }
 
+// A cookie with rows of holes, whose necks are all about as wide as two passes.
+fn fault_in_pegboard(seed: Int) -> Text? {
+  var rng = random.new(seed)
+  (width, center) = (Nozzle.all[seed % 3].width, field.board_size / 2)
+  radius = 2 + F32(rng.float()) * 4
+  pitch = 2 * (width + radius) + F32(rng.float()) * 2 - 1.2
+  along = direction(F32(rng.float()) * 7)
+  holes = List.filled_by(49, i => {
+    place = vec2(F32(i % 7 - 3) + F32(rng.float()) * 0.05, F32(i / 7 - 3)) * pitch
+    disk(center + place.rotate(along), radius).cutting()
+  })
+
+  fault([disk(center, F32(rng.between(30, 60)))] + holes, width, anywhere(edit rng))
+}
+
+test "a cookie that's full of tight necks is filled as far as it can be, and the rest is marked" {
+  set_time_limit(120s)
+  expect fault_in_pegboard(each(0..24)) is none
+}
+
 test "the rings in each end of a dumbbell make a lobe of their own" {
   (left, right) = (vec2(80, 100), vec2(200, 101))
   strokes = [disk(left, 17), disk(right, 17), rope([left, right], 6, 6)]

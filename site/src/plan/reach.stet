@@ -88,8 +88,8 @@ pub fn Reach.rings(self, width: F32) -> List<List<Vec2>> {
     loops = contours.loops_at(deeper, -rounding)
     if loops.is_empty() { return rings }
     for places in loops {
-      // The bead can't turn tightly enough for a ring that's any shorter than this. But a speck that
-      // holds the coin has room for its one ring, however short the grid makes that.
+      // The bead can't turn tightly enough for a ring that's any shorter than this. But a speck
+      // that holds the coin has room for its one ring, however short the grid makes that.
       is_only_ring = rings.is_empty() and loops.size == 1
       if is_only_ring or curve.loop_length(places) > 2.7 * width {
         rings.push(curve.respaced(places, width / steps_per_width))

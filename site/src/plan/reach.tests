@@ -1,3 +1,4 @@
+import math { tau }
 import shading { direction, vec2 }
 import ../nozzle { Nozzle }
 import ./dough { Stroke, disk, patch, rope }
@@ -147,6 +148,18 @@ test "the start decides which side of a neck is stranded" {
   reach = reach_of(dumbbell(6), right + vec2(60, 0))
   expect reach.marks.size == 1 and (reach.marks[0] - left).length() < 1
 }
+
+// Whether the middle of a cookie is marked, when a ring of holes with these necks fences it off.
+fn is_pocket_marked(width: F32, neck: F32, holes: Int, radius: F32) -> Bool {
+  (middle, angle) = (vec2(150.2, 115.4), tau / F32(holes))
+  distance = (neck / 2 + radius) / (angle / 2).sin()
+  fence = List.filled_by(holes, i => disk(middle + direction(F32(i) * angle) * distance, radius))
+  strokes = [disk(middle, 60)] + fence.map(hole => hole.cutting())
+  reach = Reach(rim.depths(strokes), width, vec2(0, 0))
+  reach.stranded[field.cell_at(middle)] and reach.marks.size == 1
+}
+
+test "a pocket between four small holes is marked" { expect is_pocket_marked(4.5, 8.6, 4, 2) }
 
 test "the corners of a square aren't lobes" {
   square = patch([vec2(50, 50), vec2(150, 50), vec2(150, 150), vec2(50, 150)], 1)

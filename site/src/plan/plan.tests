@@ -136,6 +136,10 @@ test "a cookie that's full of tight necks is filled as far as it can be, and the
   expect fault_in_pegboard(each(0..24)) is none
 }
 
+test "a pocket between rows of holes isn't left bare without a mark" {
+  expect fault_in_pegboard(2949) is none
+}
+
 test "the rings in each end of a dumbbell make a lobe of their own" {
   (left, right) = (vec2(80, 100), vec2(200, 101))
   strokes = [disk(left, 17), disk(right, 17), rope([left, right], 6, 6)]

@@ -161,6 +161,12 @@ fn is_pocket_marked(width: F32, neck: F32, holes: Int, radius: F32) -> Bool {
 
 test "a pocket between four small holes is marked" { expect is_pocket_marked(4.5, 8.6, 4, 2) }
 
+test "any pocket that has room for the coin is marked, just if its necks are too narrow" {
+  set_time_limit(120s)
+  (width, spare) = (each(Nozzle.all).width, F32(each(-2, -0.4, 0.4)))
+  expect is_pocket_marked(width, 2 * width + spare, each(4..=6), F32(each(2, 3.5))) == (spare < 0)
+}
+
 test "the corners of a square aren't lobes" {
   square = patch([vec2(50, 50), vec2(150, 50), vec2(150, 150), vec2(50, 150)], 1)
   expect reach_of([square], left).marks.is_empty()

@@ -1,5 +1,6 @@
 import ./caption
-import ./plan/dough { disk }
+import ./plan/dough { disk, patch }
+import ./plan/field
 import ./plan/plan { ending_in }
 import ./rules/bag { Stripe }
 
@@ -70,6 +71,26 @@ test "a cookie that's drawn by hand stays, unless the tour is turned on again" {
   expect kitchen.recipe == :gingerbread and kitchen.piping.stage == :tracing
   kitchen.undo()
   expect kitchen.design.strokes == [disk(center, 20)]
+}
+
+fn is_marked(kitchen: Kitchen, place: Vec2) -> Bool {
+  kitchen.piping.plan.reach.stranded[field.cell_at(place)]
+}
+
+const in_wedge = vec2(230, 115)
+
+// The point of the wedge is nearer to the round cookie than to its own broad end.
+fn with_wedge() -> Kitchen {
+  var kitchen = with_small_cookie()
+  kitchen.draw(patch([vec2(175, 115), vec2(240, 106), vec2(240, 124)], 2))
+  kitchen
+}
+
+test "a tap on the point of a marked wedge fills that wedge" {
+  var kitchen = with_wedge()
+  expect is_marked(kitchen, vec2(175, 115))
+  kitchen.start_at(vec2(174, 115))
+  expect not is_marked(kitchen, in_wedge) and is_marked(kitchen, center)
 }
 
 test "an empty board uses no icing" {

@@ -1,5 +1,5 @@
 import ./caption
-import ./plan/dough { disk, patch }
+import ./plan/dough { disk, patch, rope }
 import ./plan/field
 import ./plan/plan { ending_in }
 import ./rules/bag { Stripe }
@@ -91,6 +91,36 @@ test "a tap on the point of a marked wedge fills that wedge" {
   expect is_marked(kitchen, vec2(175, 115))
   kitchen.start_at(vec2(174, 115))
   expect not is_marked(kitchen, in_wedge) and is_marked(kitchen, center)
+}
+
+test "a tap anywhere on an island fills that one, whichever was being filled" {
+  set_time_limit(120s)
+  var kitchen = with_wedge()
+  kitchen.start_at(each(center, in_wedge))
+  x = F32(each(131, 169, 174, 180, 200, 241))
+  kitchen.start_at(vec2(x, 115))
+  expect is_marked(kitchen, in_wedge) == (x < 170) and is_marked(kitchen, center) == (x > 170)
+}
+
+test "a tap anywhere on a marked stalk fills the lobe that it leads to" {
+  set_time_limit(120s)
+  var kitchen = with_small_cookie()
+  head = center + vec2(70, 0)
+  kitchen.draw(rope([center, head], 3, 3))
+  kitchen.draw(disk(head, 15))
+  kitchen.fit(each(Nozzle.all))
+  kitchen.start_at(center)
+  tap = center + vec2(F32(each(25, 35, 50)), 0)
+  expect is_marked(kitchen, tap)
+  kitchen.start_at(tap)
+  expect not is_marked(kitchen, head) and is_marked(kitchen, center)
+}
+
+test "a tap on the slate, or on dough that's being filled, is where the bead starts" {
+  var kitchen = with_wedge()
+  tap = each(center, vec2(150, 96), vec2(150, 20))
+  kitchen.start_at(tap)
+  expect kitchen.piping.plan.start == tap
 }
 
 test "an empty board uses no icing" {

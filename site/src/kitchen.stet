@@ -120,7 +120,9 @@ pub fn Kitchen.bake(edit self, recipe: Recipe) {
 
 pub fn Kitchen.fit(edit self, size: Nozzle) { @change_to(Design { ..@design, nozzle: size }) }
 
-pub fn Kitchen.start_at(edit self, start: Vec2) { @change_to(Design { ..@design, start }) }
+pub fn Kitchen.start_at(edit self, tap: Vec2) {
+  @change_to(Design { ..@design, start: @piping.plan.start_for(tap) })
+}
 
 pub fn Kitchen.draw(edit self, stroke: Stroke) { @shape_by_hand(@design.strokes + [stroke]) }
 

@@ -49,6 +49,8 @@ pub fn Plan.lobes(self) -> List<Int> {
   lobes
 }
 
+pub fn Plan.start_for(self, tap: Vec2) -> Vec2 { @reach.start_for(tap, @depths, @width) }
+
 // Where the bead would begin, if the line were eased no more.
 pub fn Plan.first_place(self) -> Vec2 {
   curve.nearest_index(@line, @start).map(i => @line[i]) else @start

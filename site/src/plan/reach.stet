@@ -51,7 +51,7 @@ fn with_peaks(depths: Field) -> Field {
 // The depths, with every place that the coin can't slide to made too shallow for it.
 fn coin_centers(depths: Field, width: F32, start: Vec2) -> Field {
   roomy = cells_where(cell => depths.values[cell] > width)
-  nearest = roomy.min_by(cell => (center_of(cell) - start).length_squared()) else return depths
+  nearest = nearest_cell(roomy, start) else return depths
   is_joined = flood([nearest], cell => depths.values[cell] > width)
   var centers = depths
   for cell in roomy {
@@ -70,6 +70,25 @@ fn deepest_places(stranded: [Bool], depths: Field) -> List<Vec2> {
   }
 
   marks
+}
+
+// The start that a tap stands for. The coin is put down at the nearest place that has room for it,
+// which may be in another lobe. If so, this moves the start to such a place in the tapped one, or
+// failing that, in the same piece of dough.
+pub fn Reach.start_for(self, tap: Vec2, depths: Field, width: F32) -> Vec2 {
+  tapped = field.cell_at(tap)
+  if depths.values[tapped] <= 0 { return tap }
+  is_in_piece = flood([tapped], cell => depths.values[cell] > 0)
+  is_in_lobe = flood([tapped], cell => is_in_piece[cell] and @stranded[cell] == @stranded[tapped])
+  peaks = with_peaks(depths)
+  roomy = cells_where(cell => peaks.values[cell] > width)
+  choices = if roomy.any(cell => is_in_lobe[cell]) { is_in_lobe } else { is_in_piece }
+  meant = nearest_cell(roomy.filter(cell => choices[cell]), tap) else return tap
+  if nearest_cell(roomy, tap) == meant { tap } else { center_of(meant) }
+}
+
+fn nearest_cell(cells: [Int], place: Vec2) -> Int? {
+  cells.min_by(cell => (center_of(cell) - place).length_squared())
 }
 
 fn cells_where(is_wanted: fn(Int) -> Bool) -> List<Int> {

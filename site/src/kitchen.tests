@@ -73,6 +73,14 @@ test "a cookie that's drawn by hand stays, unless the tour is turned on again" {
   expect kitchen.design.strokes == [disk(center, 20)]
 }
 
+test "the tour goes on from a blank slate" {
+  var kitchen = Kitchen(1)
+  kitchen.clear()
+  kitchen.is_touring = true
+  run(edit kitchen, 9)
+  expect kitchen.recipe == :gingerbread
+}
+
 fn is_marked(kitchen: Kitchen, place: Vec2) -> Bool {
   kitchen.piping.plan.reach.stranded[field.cell_at(place)]
 }

@@ -147,6 +147,20 @@ fn piping_along(corners: [Vec2]) -> Kitchen {
   kitchen
 }
 
+test "the tour goes on however a cookie ends, but never from one that's still being piped" {
+  var kitchen = piping_along([vec2(90, 90), vec2(110, 90), vec2(100, 85), vec2(90, 110)])
+  stage = each(piping.Stage.refused, :no_room, :finished, :piping)
+  if stage == :no_room { kitchen.shape_by_hand([disk(center, 3)]) }
+  if stage == :finished { kitchen.start_over() }
+  if stage == :piping { kitchen.take_empty_bag() }
+  run(edit kitchen, 8)
+  expect kitchen.piping.stage == stage
+
+  kitchen.is_touring = true
+  run(edit kitchen, 9)
+  expect kitchen.recipe == if stage == :piping { :butterfly } else { :gingerbread }
+}
+
 test "a line that passes the check is piped" {
   kitchen = piping_along([vec2(90, 90), vec2(110, 90), vec2(110, 110), vec2(90, 110)])
   expect kitchen.piping.stage == :finished and kitchen.bag.piped == 6000

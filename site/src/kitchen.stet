@@ -19,8 +19,8 @@ const admiring_steps = 8 * steps_per_second
 
 pub data Design { strokes: List<Stroke>, start: Vec2, nozzle: Nozzle }
 
-// `speed` is in centimeters a second. On a tour, each finished cookie makes way for the next
-// recipe. `cookie_number` changes whenever the piping starts over.
+// `speed` is in centimeters a second. On a tour, each cookie makes way for the next recipe once
+// its piping is over. `cookie_number` changes whenever the piping starts over.
 pub type Kitchen {
   pub readonly design: Design,
   pub readonly history: undo.History<Design> = undo.History.new(),
@@ -68,9 +68,7 @@ fn Design.begin_piping(self) -> Piping { Piping(Plan(@strokes, @nozzle.width, @s
 pub fn Kitchen.step(edit self) {
   @piping.step(edit @bag, @ticks_per_step())
   if @tops_up and @piping.stage == :piping { @top_up() }
-  if @is_touring and @piping.stage == :finished and @piping.age >= admiring_steps {
-    @bake(@recipe.next())
-  }
+  if @is_touring and @piping.is_over() and @piping.age >= admiring_steps { @bake(@recipe.next()) }
 }
 
 fn Kitchen.ticks_per_step(self) -> Size { @speed * ticks_per_cm / steps_per_second }

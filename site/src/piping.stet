@@ -79,6 +79,8 @@ fn Piping.begin(edit self, stage: Stage) {
   (@stage, @age) = (stage, 0)
 }
 
+pub fn Piping.is_over(self) -> Bool { @stage is :finished | :no_room | :refused }
+
 // The whole bead's length in ticks, or 0 until that's known.
 pub fn Piping.length(self) -> Int { @bead?.length else 0 }
 

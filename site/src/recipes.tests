@@ -26,5 +26,6 @@ test "a broader nozzle strands more of the lollipops" {
 
 test "a tap on the gingerbread man's cheek gets a bead" {
   var rng = random.new(1)
-  expect fault(Recipe.gingerbread.strokes(edit rng), Nozzle.broad.width, vec2(174, 55)) is none
+  tap = each(vec2(174, 55), vec2(169, 56))
+  expect fault(Recipe.gingerbread.strokes(edit rng), Nozzle.broad.width, tap) is none
 }

@@ -3,7 +3,9 @@ pub fn route_through(places: [(Int, Int)]) -> Route {
   Route.checked(points, Field.filled(1).shape()) else panic("the line is refused")
 }
 
-fn bead_through(places: [(Int, Int)]) -> Bead { Bead(route_through(places), Field.filled(9), 4.5) }
+pub fn bead_through(places: [(Int, Int)]) -> Bead {
+  Bead(route_through(places), Field.filled(9), 4.5)
+}
 
 test "the nozzle is as far along the line as it has piped" {
   made = bead_through([(1000, 1000), (1300, 1400), (1300, 2400), (1100, 2400)])

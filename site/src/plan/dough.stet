@@ -105,15 +105,26 @@ pub fn Stroke.visit_enclosed(self, visit: fn(Int)) {
   for row in margin..rows - margin { @visit_enclosed_row(row, visit) }
 }
 
-fn Stroke.visit_enclosed_row(self, row: Int, visit: fn(Int)) {
-  y = F32(row) + 0.5
-  var crossings = List<(Int, Int)>()
+// Whether a filled stroke winds round this very place.
+pub fn Stroke.encloses(self, place: Vec2) -> Bool {
+  if not @is_filled { return false }
+  var winding = 0
+  @visit_crossings(place.y, (x, turn) => if x < place.x { winding += turn })
+  winding != 0
+}
+
+// Visits each place where the outline crosses a level line, with 1 if it's going down, or else -1.
+fn Stroke.visit_crossings(self, y: F32, visit: fn(F32, Int)) {
   for i, from in @places {
     to = curve.around(@places, i + 1)
     if (from.y <= y) == (to.y <= y) { continue }
-    x = mix(from.x, to.x, (y - from.y) / (to.y - from.y))
-    crossings.push((column_at(x), if to.y > from.y { 1 } else { -1 }))
+    visit(mix(from.x, to.x, (y - from.y) / (to.y - from.y)), if to.y > from.y { 1 } else { -1 })
   }
+}
+
+fn Stroke.visit_enclosed_row(self, row: Int, visit: fn(Int)) {
+  var crossings = List<(Int, Int)>()
+  @visit_crossings(F32(row) + 0.5, (x, turn) => crossings.push((column_at(x), turn)))
 
   var winding = 0, left = 0
   for (right, turn) in crossings.sorted() {

@@ -23,11 +23,11 @@ fn scribbles(edit rng: random.Rng) -> List<Stroke> {
   strokes
 }
 
-fn anywhere(edit rng: random.Rng) -> Vec2 {
+pub fn anywhere(edit rng: random.Rng) -> Vec2 {
   vec2(F32(rng.float()), F32(rng.float())) * field.board_size
 }
 
-fn eased(strokes: [Stroke], width: F32, start: Vec2) -> Plan {
+pub fn eased(strokes: [Stroke], width: F32, start: Vec2) -> Plan {
   var plan = Plan(strokes, width, start)
   for _ in 0..easing_rounds { plan.ease() }
   plan

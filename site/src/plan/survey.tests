@@ -75,6 +75,17 @@ fn visit_spots(stroke: Stroke, swelling: F32, visit: fn(Int)) {
   }
 }
 
+// Whether a stroke of even thickness would add dough at this place.
+pub fn holds(stroke: Stroke, place: Vec2) -> Bool {
+  (count, radius) = (stroke.places.size, stroke.first_radius)
+  for i, from in stroke.places {
+    to = stroke.places[if stroke.is_filled { (i + 1) % count } else { min(i + 1, count - 1) }]
+    if is_swept(place - from, to - from, radius, radius) { return true }
+  }
+
+  stroke.is_filled and winding(stroke.places, place) != 0
+}
+
 fn visit_box(places: [Vec2], border: F32, visit: fn(Int)) {
   var low = places[0], high = places[0]
   for place in places { (low, high) = (low.min(place), high.max(place)) }

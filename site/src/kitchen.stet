@@ -1,9 +1,11 @@
-// The whole world: the cookie, the bag and the bead, and all that a person can do to them.
-// Nothing here uses the GPU.
+// The whole world: the cookie, its paint, the bag and the bead, and all that a person can do to
+// them. Nothing here uses the GPU.
 import random
 import shading { Vec2, vec2 }
 import extra/undo
+import ./matching { Matching }
 import ./nozzle { Nozzle }
+import ./paint { Coat }
 import ./piping { Piping, steps_per_second }
 import ./plan/dough { Stroke }
 import ./plan/plan { Plan }
@@ -17,7 +19,13 @@ pub const ticks_per_cm = 10 * ticks_per_mm
 const batches_in_hand = 3
 const admiring_steps = 8 * steps_per_second
 
-pub data Design { strokes: List<Stroke>, start: Vec2, nozzle: Nozzle }
+// Later coats of the `painting` cover earlier ones. The steps of Undo share them.
+pub data Design {
+  strokes: List<Stroke>,
+  start: Vec2,
+  nozzle: Nozzle,
+  painting: List<Frozen<Coat>> = [],
+}
 
 // `speed` is in centimeters a second. On a tour, each cookie makes way for the next recipe once
 // its piping is over. `cookie_number` changes whenever the piping starts over.
@@ -26,6 +34,7 @@ pub type Kitchen {
   pub readonly history: undo.History<Design> = undo.History.new(),
   pub readonly piping: Piping,
   pub readonly bag: Bag = Bag(),
+  pub readonly matching: Matching = Matching(),
   pub readonly cookie_number: Int = 0,
   pub speed: Size = 15,
   pub tops_up: Bool = true,
@@ -67,6 +76,7 @@ fn Design.begin_piping(self) -> Piping { Piping(Plan(@strokes, @nozzle.width, @s
 
 pub fn Kitchen.step(edit self) {
   @piping.step(edit @bag, @ticks_per_step())
+  @matching.catch_up(@design.painting, @piping.bead)
   if @tops_up and @piping.stage == :piping { @top_up() }
   if @is_touring and @piping.is_over() and @piping.age >= admiring_steps { @bake(@recipe.next()) }
 }
@@ -106,6 +116,7 @@ pub fn Kitchen.take_empty_bag(edit self) {
 
 pub fn Kitchen.start_over(edit self) {
   @piping = @design.begin_piping()
+  @matching = Matching()
   @bag.begin_bead()
   @cookie_number += 1
 }
@@ -113,7 +124,7 @@ pub fn Kitchen.start_over(edit self) {
 pub fn Kitchen.bake(edit self, recipe: Recipe) {
   (@recipe, @palette) = (recipe, recipe.palette(edit @rng))
   strokes = recipe.strokes(edit @rng)
-  @change_to(Design { ..@design, strokes })
+  @change_to(Design { ..@design, strokes, painting: [] })
 }
 
 pub fn Kitchen.fit(edit self, size: Nozzle) { @change_to(Design { ..@design, nozzle: size }) }
@@ -122,14 +133,18 @@ pub fn Kitchen.start_at(edit self, tap: Vec2) {
   @change_to(Design { ..@design, start: @piping.plan.start_for(tap) })
 }
 
-pub fn Kitchen.draw(edit self, stroke: Stroke) { @shape_by_hand(@design.strokes + [stroke]) }
+pub fn Kitchen.draw(edit self, stroke: Stroke) {
+  @shape_by_hand(Design { ..@design, strokes: @design.strokes + [stroke] })
+}
 
-pub fn Kitchen.clear(edit self) { @shape_by_hand([]) }
+pub fn Kitchen.clear(edit self) {
+  @shape_by_hand(Design { ..@design, strokes: [], painting: [] })
+}
 
 // This ends the tour, which would otherwise sweep the person's own cookie away.
-fn Kitchen.shape_by_hand(edit self, take strokes: List<Stroke>) {
+fn Kitchen.shape_by_hand(edit self, take design: Design) {
   @is_touring = false
-  @change_to(Design { ..@design, strokes })
+  @change_to(design)
 }
 
 fn Kitchen.change_to(edit self, take design: Design) {
@@ -137,6 +152,28 @@ fn Kitchen.change_to(edit self, take design: Design) {
   @start_over()
 }
 
+// This ends the tour too, but the piping carries on.
+pub fn Kitchen.paint(edit self, take coat: Coat) {
+  claim identical(@piping, old @piping) and @bag == old @bag
+  claim @cookie_number == old @cookie_number
+
+  @is_touring = false
+  @history.record(@design)
+  @design.painting.push(Frozen.of(coat))
+  @matching.catch_up(@design.painting, @piping.bead)
+}
+
+// Only painting adds a coat, so a step that takes one away has changed nothing else.
 pub fn Kitchen.undo(edit self) {
-  if @history.undo(edit @design) { @start_over() }
+  claim if @design.painting.size < old @design.painting.size {
+    identical(@piping, old @piping) and @bag == old @bag and @cookie_number == old @cookie_number
+  }
+
+  coat_count = @design.painting.size
+  if not @history.undo(edit @design) { return }
+  if @design.painting.size < coat_count {
+    @matching.catch_up(@design.painting, @piping.bead)
+  } else {
+    @start_over()
+  }
 }

@@ -150,7 +150,10 @@ fn piping_along(corners: [Vec2]) -> Kitchen {
 test "the tour goes on however a cookie ends, but never from one that's still being piped" {
   var kitchen = piping_along([vec2(90, 90), vec2(110, 90), vec2(100, 85), vec2(90, 110)])
   stage = each(piping.Stage.refused, :no_room, :finished, :piping)
-  if stage == :no_room { kitchen.shape_by_hand([disk(center, 3)]) }
+  if stage == :no_room {
+    kitchen.shape_by_hand(Design { ..kitchen.design, strokes: [disk(center, 3)] })
+  }
+
   if stage == :finished { kitchen.start_over() }
   if stage == :piping { kitchen.take_empty_bag() }
   run(edit kitchen, 8)
@@ -196,6 +199,6 @@ test "no change of cookie, start or nozzle loses icing, even partway through a b
   expect kitchen.bag.piped == 0 and kitchen.cookie_number != number
 
   // The old bead is gone, and the new plan is for the cookie as it is now.
-  Design { strokes, start, nozzle: size } = kitchen.design
+  Design { strokes, start, nozzle: size, .. } = kitchen.design
   expect kitchen.piping == Piping(Plan(strokes, size.width, start))
 }

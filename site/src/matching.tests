@@ -1,0 +1,155 @@
+import random
+import shading { Vec2, vec2 }
+import ./kitchen { Kitchen, run, with_small_cookie }
+import ./nozzle { Nozzle }
+import ./paint { any_coat, dab }
+import ./plan/dough { disk, patch }
+import ./plan/survey
+import ./rules/bag { Flavor }
+import ./rules/stretches { runs_in }
+
+const center = vec2(150, 115)
+
+pub fn await_bead(edit kitchen: Kitchen) {
+  while kitchen.piping.bead is none and not kitchen.piping.is_over() { kitchen.step() }
+}
+
+// Paints all of the slate that's left of x.
+pub fn left_of(x: F32, flavor: Flavor) -> Coat {
+  Coat { stroke: patch([vec2(0, 0), vec2(x - 2, 0), vec2(x - 2, 230), vec2(0, 230)], 2), flavor }
+}
+
+pub fn with_cherry_wings() -> Kitchen {
+  var kitchen = Kitchen(1)
+  kitchen.paint(left_of(130, :cherry))
+  await_bead(edit kitchen)
+  kitchen
+}
+
+fn in_mm(batches: [Batch]) -> List<(Flavor, Int)> {
+  batches.map(batch => (batch.flavor, (batch.length + 50) / 100))
+}
+
+test "the butterfly's left wings take 15 batches" {
+  lengths = [735, 298, 29, 229, 879, 747, 40, 225, 433, 304, 31, 576, 672, 464, 920]
+  expect in_mm(with_cherry_wings().matching.batches)
+    == List.filled_by(15, i => (if i % 2 == 0 { Flavor.vanilla } else { :cherry }, lengths[i]))
+}
+
+test "a dab on a marked lobe counts for nothing, and the piping carries on through it and Undo" {
+  var kitchen = Kitchen(1)
+  run(edit kitchen, 25)
+  var unpainted = copy kitchen
+  kitchen.paint(Coat { stroke: dab(vec2(173, 22)), flavor: :sky })
+  expect in_mm(kitchen.matching.batches) == [(:vanilla, 6581)]
+  for is_undone in [false, true] {
+    if is_undone { kitchen.undo() }
+    run(edit kitchen, 1)
+    run(edit unpainted, 1)
+    expect kitchen.piping == unpainted.piping and kitchen.bag == unpainted.bag
+  }
+
+  expect kitchen.design == unpainted.design and kitchen.matching.batches.is_empty()
+}
+
+test "paint outlasts a new nozzle but not a new cookie, and Undo takes each step back in turn" {
+  set_time_limit(120s)
+  var kitchen = Kitchen(1)
+  kitchen.bake(:heart)
+  await_bead(edit kitchen)
+  kitchen.paint(left_of(300, :cherry))
+  kitchen.paint(left_of(300, :rose))
+  expect in_mm(kitchen.matching.batches) == [(:rose, 5879)]
+
+  kitchen.fit(:fine)
+  expect kitchen.matching.batches.is_empty()
+  await_bead(edit kitchen)
+  expect in_mm(kitchen.matching.batches) == [(:rose, 7564)]
+
+  kitchen.undo()
+  kitchen.undo()
+  await_bead(edit kitchen)
+  expect in_mm(kitchen.matching.batches) == [(:cherry, 5879)]
+
+  match each(0..3) {
+    0 => kitchen.bake(:butterfly)
+    1 => kitchen.bake(:heart)
+    else => kitchen.clear()
+  }
+
+  await_bead(edit kitchen)
+  expect kitchen.design.painting.is_empty() and kitchen.matching.batches.is_empty()
+  kitchen.undo()
+  expect kitchen.piping.stage == :tracing
+  await_bead(edit kitchen)
+  expect in_mm(kitchen.matching.batches) == [(:cherry, 5879)]
+}
+
+test "a sliver of Vanilla paint joins the unpainted stretch beside it" {
+  var kitchen = with_small_cookie()
+  kitchen.paint(left_of(147, :mint))
+  await_bead(edit kitchen)
+  before = copy kitchen.matching.batches
+  kitchen.paint(left_of(150, :vanilla))
+  kitchen.paint(left_of(147, :mint))
+  expect before.size > 4 and kitchen.matching.batches == before
+}
+
+test "painting ends the tour, which would sweep the paint away" {
+  expect not with_cherry_wings().is_touring
+}
+
+// ## A plain model, which asks the survey for the color of every tick
+
+fn flavor_at(painting: [Coat], place: Vec2) -> Flavor {
+  painting.last_where(coat => survey.holds(coat.stroke, place))?.flavor else :vanilla
+}
+
+// The two may disagree by a tick about where an edge is.
+fn expect_to_match(batches: [Batch], painting: [Coat], line: Bead) {
+  ticks = List.filled_by(line.length, tick => flavor_at(painting, line.place_at(tick)))
+  modeled = stretches.batches(runs_in(ticks))
+  expect batches.map(batch => batch.flavor) == modeled.map(batch => batch.flavor)
+  var drift = 0
+  for i, batch in batches {
+    drift += batch.length - modeled[i].length
+    expect drift.abs() <= 1
+  }
+
+  expect drift == 0
+}
+
+test "whatever is done or undone, the batches are for the present painting and bead" {
+  set_time_limit(120s)
+  var rng = random.new(each(0..6)), kitchen = with_small_cookie()
+  var painting = List<Coat>(), earlier = List<(List<Coat>, Bool)>()
+  for _ in 0..30 {
+    (choice, number) = (rng.below(14), kitchen.cookie_number)
+    var restarts = 5 <= choice <= 9
+    if choice <= 8 { earlier.push((painting, restarts)) }
+    match choice {
+      0..=4 => {
+        coat = any_coat(edit rng, center, 35)
+        painting.push(coat)
+        kitchen.paint(coat)
+      }
+      5 => kitchen.fit(Nozzle.all[rng.below(3)])
+      6 => kitchen.start_at(center + vec2(F32(rng.between(-20, 20)), 9))
+      7 => kitchen.draw(disk(center + vec2(F32(rng.between(-20, 20)), 0), 12))
+      8 => kitchen.draw(disk(center + vec2(0, F32(rng.between(-20, 20))), 3).cutting())
+      9 => kitchen.start_over()
+      else => {
+        (painting, restarts) = earlier.pop() else continue
+        kitchen.undo()
+      }
+    }
+
+    expect (kitchen.cookie_number != number) == restarts
+    if rng.chance(0.6) { await_bead(edit kitchen) }
+    if kitchen.piping.bead is some(line) and not painting.is_empty() {
+      expect_to_match(kitchen.matching.batches, painting, line)
+    } else {
+      expect kitchen.matching.batches.is_empty()
+    }
+  }
+}

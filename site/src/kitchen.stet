@@ -47,7 +47,7 @@ pub type Kitchen {
   claim @piping.agrees_with(@bag)
   // Only a new bag throws icing away. On one cookie, batches are only added at the back and what's
   // been piped stays. The next cookie begins with just what was waiting.
-  claim every method except [take_empty_bag] {
+  claim every method except [take_empty_bag, take_matching_bag] {
     if @cookie_number == old @cookie_number {
       (old @bag.loaded).is_prefix_of(@bag.loaded) and old @bag.piped <= @bag.piped
     } else {
@@ -112,6 +112,16 @@ pub fn Kitchen.take_empty_bag(edit self) {
 
   @start_over()
   (@bag, @tops_up, @is_touring) = (Bag(), false, false)
+}
+
+// The planner gives the same bead again, since the design hasn't changed.
+pub fn Kitchen.take_matching_bag(edit self) {
+  claim @bag.loaded == old @matching.batches and @bag.piped == 0
+  claim not @tops_up and not @is_touring
+
+  batches = @matching.batches
+  @take_empty_bag()
+  for batch in batches { @bag.load(batch) }
 }
 
 pub fn Kitchen.start_over(edit self) {

@@ -1,9 +1,10 @@
 import random
-import shading { Vec2, vec2 }
+import shading { Vec2, srgb, vec2 }
+import ./draw/bands
 import ./kitchen { Kitchen, run, with_small_cookie }
 import ./nozzle { Nozzle }
-import ./paint { any_coat, dab }
-import ./plan/dough { disk, patch }
+import ./paint { any_coat, dab, walk }
+import ./plan/dough { disk, patch, rope }
 import ./plan/survey
 import ./rules/bag { Flavor }
 import ./rules/stretches { runs_in }
@@ -97,6 +98,96 @@ test "a sliver of Vanilla paint joins the unpainted stretch beside it" {
 
 test "painting ends the tour, which would sweep the paint away" {
   expect not with_cherry_wings().is_touring
+}
+
+// ## A bag to match
+
+fn pipe_to_the_end(edit kitchen: Kitchen) {
+  await_bead(edit kitchen)
+  while kitchen.piping.stage == :piping {
+    expect not kitchen.bag.is_empty()
+    kitchen.step()
+  }
+}
+
+test "a bag to match throws the old icing away, and what's loaded later goes behind it" {
+  var kitchen = with_cherry_wings()
+  (batches, sky) = (copy kitchen.matching.batches, Batch { flavor: :sky, length: 10_000 })
+  kitchen.load(Batch { flavor: :mint, length: 30_000 })
+  kitchen.is_touring = true
+  kitchen.take_matching_bag()
+  expect kitchen.bag.waiting() == batches and not kitchen.tops_up and not kitchen.is_touring
+
+  kitchen.load(sky)
+  pipe_to_the_end(edit kitchen)
+  expect kitchen.bag.stripes().map(it => Batch { flavor: it.flavor, length: it.to - it.from })
+    == batches
+  kitchen.start_over()
+  expect kitchen.bag.waiting() == [sky]
+}
+
+test "a second bag to match pipes the same cookie again" {
+  var kitchen = with_cherry_wings()
+  kitchen.take_matching_bag()
+  pipe_to_the_end(edit kitchen)
+  first = copy kitchen
+  kitchen.take_matching_bag()
+  pipe_to_the_end(edit kitchen)
+  expect kitchen.piping == first.piping and kitchen.bag == first.bag and kitchen.bag.is_empty()
+}
+
+test "after a fresh start, what's left of a bag to match comes out first, and runs short" {
+  var kitchen = with_cherry_wings()
+  batches = copy kitchen.matching.batches
+  kitchen.take_matching_bag()
+  while kitchen.bag.piped < 80_000 { kitchen.step() }
+  kitchen.start_over()
+  expect in_mm(kitchen.bag.waiting()[..2]) == [(:cherry, 233), (:vanilla, 29)]
+
+  run(edit kitchen, 60)
+  expect kitchen.piping.length() - kitchen.bag.piped == 80_000 and kitchen.bag.is_empty()
+  expect kitchen.matching.batches == batches
+}
+
+pub fn with_striped_slate() -> Kitchen {
+  var kitchen = Kitchen(1)
+  kitchen.draw(left_of(300, :sky).stroke)
+  kitchen.fit(:fine)
+  for x in 15..=285 by 30 {
+    kitchen.paint(Coat { stroke: rope([vec2(F32(x), 0), vec2(F32(x), 230)], 9, 9), flavor: :sky })
+  }
+
+  await_bead(edit kitchen)
+  kitchen
+}
+
+test "on a striped slate, the last stripes lie as true as the first, and the bag ends empty" {
+  set_time_limit(120s)
+  var kitchen = with_striped_slate()
+  expect 700 < kitchen.matching.batches.size < 800
+  kitchen.take_matching_bag()
+  pipe_to_the_end(edit kitchen)
+  expect kitchen.bag.is_empty() and 1_700_000 < kitchen.bag.piped < 1_800_000
+
+  // Each place has its own color, unless it's on a short stretch or within 0.2 mm of an end.
+  (line, colors) = (kitchen.piping.bead else panic("no bead"), bands.on_cookie(kitchen.bag))
+  var places = List<(F64, Bool)>(), first = 0, checked = 0
+  walk(line, (ticks, place) => places.push((ticks, (place.x % 30 - 15).abs() < 9)))
+  for next in 1..=places.size {
+    (from, is_sky) = places[first]
+    if next < places.size and places[next].1 == is_sky { continue }
+    to = places[next - 1].0
+    for (ticks, _) in places[first..next] {
+      if to - from < 502.0 or ticks < from + 10.0 or ticks > to - 10.0 { continue }
+      expect bands.find(colors, F32(ticks / 100.0)).color
+        == srgb(if is_sky { Flavor.sky.hex } else { Flavor.vanilla.hex })
+      checked += 1
+    }
+
+    first = next
+  }
+
+  expect checked > places.size * 95 / 100
 }
 
 // ## A plain model, which asks the survey for the color of every tick

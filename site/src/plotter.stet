@@ -1,13 +1,21 @@
-// The bead as a drawing for a pen plotter: one path, at its real size.
+// The bead as a drawing for a pen plotter, at its real size: one path, or one for each batch.
+import ./plan/bead { Bead }
+import ./rules/bag { Batch, Flavor }
 import ./rules/route { Route }
 import ./rules/segment { Coordinate, Point, ticks_per_mm }
 import ./rules/shape { columns, rows }
 
-const opening: Text = """
+const sheet: Text = """
   <svg xmlns="http://www.w3.org/2000/svg" width="{columns}mm" height="{rows}mm" viewBox="0 0 {columns} {rows}">
-  <polyline fill="none" stroke="black" stroke-width="0.5" points="
+
   """
-const closing: Text = "\"/>\n</svg>"
+const pen_up: Text = "\"/>\n"
+const opening: Text = sheet + pen_down("black")
+const closing: Text = pen_up + "</svg>"
+
+fn pen_down(color: Str) -> Text {
+  "<polyline fill=\"none\" stroke=\"{color}\" stroke-width=\"0.5\" points=\""
+}
 
 pub fn svg(line: Route) -> Text {
   // The path reads back as the route's points, all of them and in order.
@@ -15,6 +23,16 @@ pub fn svg(line: Route) -> Text {
   claim spells(result.bytes[opening.size..result.size - closing.size], line.points)
 
   opening + path(line.points) + closing
+}
+
+pub fn svg_in_color(line: Bead, batches: [Batch]) -> Text {
+  var drawing = sheet
+  for i, points in line.paths(batches) { drawing += polyline(points, batches[i].flavor) }
+  drawing + "</svg>"
+}
+
+fn polyline(points: [Point], flavor: Flavor) -> Text {
+  pen_down("#{flavor.hex.hex(6)}") + path(points) + pen_up
 }
 
 fn path(points: [Point]) -> Text {

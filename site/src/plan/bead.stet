@@ -1,6 +1,7 @@
 // A bead that's ready to pipe: a checked route, with how thick it is and how far along each knot
 // lies.
 import shading { Vec2, vec2 }
+import ../rules/bag { Batch }
 import ../rules/route { Route }
 import ../rules/segment { Point, ticks_per_mm }
 import ./field { Field }
@@ -91,8 +92,45 @@ fn evened(radii: [F32]) -> List<F32> {
 
 // Where the nozzle is once it has piped this many ticks.
 pub fn Bead.place_at(self, ticks: Int) -> Vec2 {
-  distance = to_mm(ticks)
-  next = @knots.partition_point(knot => knot.distance <= distance).clamp(1, @knots.size - 1)
+  next = @knot_after(ticks)
   (from, to) = (@knots[next - 1], @knots[next])
-  from.place.mix(to.place, (distance - from.distance) / (to.distance - from.distance))
+  from.place.mix(to.place, (to_mm(ticks) - from.distance) / (to.distance - from.distance))
 }
+
+fn Bead.knot_after(self, ticks: Int) -> Int {
+  distance = to_mm(ticks)
+  @knots.partition_point(knot => knot.distance <= distance).clamp(1, @knots.size - 1)
+}
+
+// Cuts the route into one path for each batch, by adding a point wherever two of them meet.
+pub fn Bead.paths(self, batches: [Batch]) -> List<List<Point>> {
+  claim result.size == batches.size
+  claim if batches.size > 0 { are_cut_from(result, @route.points) }
+
+  points = @route.points
+  var paths = List<List<Point>>(), from = points[0], first = 1, piped = 0
+  for i, batch in batches {
+    piped += batch.length
+    (to, next) = if i == batches.size - 1 {
+      (points[points.size - 1], points.size - 1)
+    } else {
+      (to_point(@place_at(piped)), @knot_after(piped))
+    }
+
+    paths.push([from] + points[first..next] + [to])
+    (from, first) = (to, next)
+  }
+
+  paths
+}
+
+// Each path begins where the last ended. But for where they meet, they are just the line's points.
+pub spec fn are_cut_from(paths: [List<Point>], points: [Point]) -> Bool {
+  (every path in paths { path.size >= 2 })
+    and (every i in 1..paths.size { paths[i].first() == paths[i - 1].last() })
+    and paths[0].first() == points.first()
+    and paths[paths.size - 1].last() == points.last()
+    and paths.flat_map(inner_points) == inner_points(points)
+}
+
+spec fn inner_points(path: [Point]) -> [Point] { path[1..path.size - 1] }

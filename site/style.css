@@ -41,7 +41,7 @@ h1 { font-size: 1.55rem; font-style: italic; color: #b02545; }
 h2 { font-size: 1rem; }
 
 .segmented { display: flex; width: 100%; }
-.segmented button { flex: 1; }
+.segmented button { flex: 1; padding-inline: 0.4rem; }
 .buttons { display: grid; grid-template-columns: repeat(3, minmax(0, 1fr)); gap: 0.3rem; }
 .buttons button { padding-inline: 0; }
 .spread { display: flex; align-items: center; justify-content: space-between; }
@@ -53,6 +53,7 @@ h2 { font-size: 1rem; }
 .swatches button { border-radius: 50%; transition: scale 0.1s; }
 .swatches button:hover { scale: 1.15; }
 .swatches button:active { scale: 0.95; }
+.swatches [aria-pressed="true"] { box-shadow: 0 0 0 2px #fffaf2, 0 0 0 4px #3d2a24; }
 
 .dab {
   display: block;

@@ -45,7 +45,14 @@ task play {
     graphics.resize_to_display(canvas)
     state.resize(F32(max(canvas.width, 1)) / F32(max(canvas.height, 1)))
     picture.catch_up(state.world)
-    picture.draw(canvas, state.world, state.lens, state.options, state.drawing?.stroke())
+    picture.draw(
+      canvas,
+      state.world,
+      state.lens,
+      state.options,
+      state.tool == :paint,
+      state.drawing,
+    )
   }
 }
 

@@ -290,3 +290,72 @@ test "only New bag throws icing away" {
   tab.click("New bag")
   expect tab.texts(css(".queue li")) == ["Nothing in the bag"]
 }
+
+// ## Painting
+
+fn drag_through(tab: BrowserTab, places: [(F64, F64)]) {
+  point_at(tab, places[0].0, places[0].1)
+  tab.pointer_down()
+  for (x, y) in places[1..] { point_at(tab, x, y) }
+  tab.pointer_up()
+}
+
+// A loop's paint reaches 2 mm beyond it, and these short sides keep its corners off the cookie.
+fn paint_left_wings(tab: BrowserTab) {
+  tab.click("Paint")
+  drag_through(tab, [
+    (128.0, 0.0), (128.0, 8.0), (128.0, 222.0), (128.0, 230.0), (0.0, 230.0), (0.0, 222.0),
+    (0.0, 8.0), (0.0, 0.0), (120.0, 0.0),
+  ])
+}
+
+test "while Paint is chosen, the swatches pick the paint and load nothing" {
+  tab = open_tab("/")
+  tab.click("Paint")
+  expect tab.attribute("Paint with Cherry", "aria-pressed") == "true"
+  tab.click("Paint with Sky")
+  expect tab.attribute("Paint with Sky", "aria-pressed") == "true"
+  expect tab.count(css(`.swatches [aria-pressed="true"]`)) == 1
+  expect tab.texts(css(".queue li")) == ["Nothing in the bag"]
+
+  tab.click("Cut holes")
+  tab.click("Load Mint")
+  expect tab.texts(css(".queue li")) == ["Mint 30 cm"]
+  expect tab.count(css(`.swatches [aria-pressed="true"]`)) == 0
+}
+
+// Whether most of a line 4.5 mm long has some color. A thread of icing may cross it.
+fn is_mostly(tab: BrowserTab, x: F64, y: F64, is_color: fn(TestColor) -> Bool) -> Bool {
+  List.filled_by(5, i => color_at(tab, x + F64(i - 2) * 0.9, y)).count(is_color) >= 3
+}
+
+test "the paint and the marks show over the icing while Paint is chosen, even if it's followed" {
+  set_time_limit(240s)
+  tab = open_kitchen()
+  tab.type("Speed", "80")
+  tab.click("Follow the nozzle")
+  paint_left_wings(tab)
+  tab.click("Paint with Blueberry")
+  tap(tab, 173.0, 22.0)
+  tap(tab, 66.0, 173.0)
+  drag_through(tab, [(262.0, 120.0), (262.0, 220.0)])
+  skip_ahead(tab, 11s)
+  look(tab)
+  expect caption_of(tab).starts_with("Piped 6.")
+  expect is_mostly(tab, 104.0, 173.0, is_red) and is_mostly(tab, 66.0, 173.0, is_blue)
+  expect is_mostly(tab, 234.0, 173.0, is_cookie)
+
+  // Paint that's off the cookie shows too. This rope is 18 mm wide.
+  expect is_red(color_at(tab, 20.0, 200.0)) and is_blue(color_at(tab, 269.5, 210.0))
+  expect is_slate(color_at(tab, 272.5, 210.0))
+  expect is_red(color_at(tab, 173.0, 24.0)) and contrast(tab, (170.5, 28.0), (0.5, 0.0)) > 50
+
+  tab.click("Undo")
+  look(tab)
+  expect is_slate(color_at(tab, 269.5, 210.0)) and is_red(color_at(tab, 20.0, 200.0))
+
+  tab.click("Follow the nozzle")
+  tab.click("Add dough")
+  look(tab)
+  expect is_slate(color_at(tab, 20.0, 200.0)) and not is_mostly(tab, 234.0, 173.0, is_cookie)
+}

@@ -28,7 +28,8 @@ pub data Design {
 }
 
 // `speed` is in centimeters a second. On a tour, each cookie makes way for the next recipe once
-// its piping is over. `cookie_number` changes whenever the piping starts over.
+// its piping is over. `cookie_number` changes whenever the piping starts over, and
+// `painting_number` whenever a coat is added or undone.
 pub type Kitchen {
   pub readonly design: Design,
   pub readonly history: undo.History<Design> = undo.History.new(),
@@ -36,6 +37,7 @@ pub type Kitchen {
   pub readonly bag: Bag = Bag(),
   pub readonly matching: Matching = Matching(),
   pub readonly cookie_number: Int = 0,
+  pub readonly painting_number: Int = 0,
   pub speed: Size = 15,
   pub tops_up: Bool = true,
   pub is_touring: Bool = true,
@@ -170,6 +172,7 @@ pub fn Kitchen.paint(edit self, take coat: Coat) {
   @is_touring = false
   @history.record(@design)
   @design.painting.push(Frozen.of(coat))
+  @painting_number += 1
   @matching.catch_up(@design.painting, @piping.bead)
 }
 
@@ -182,6 +185,7 @@ pub fn Kitchen.undo(edit self) {
   coat_count = @design.painting.size
   if not @history.undo(edit @design) { return }
   if @design.painting.size < coat_count {
+    @painting_number += 1
     @matching.catch_up(@design.painting, @piping.bead)
   } else {
     @start_over()

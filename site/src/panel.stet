@@ -11,7 +11,11 @@ pub view Panel() {
   <aside>
     <header>
       <h1>"One Unbroken Bead"</h1>
-      <p>"Drag on the slate to draw a shape. Tap to choose where the bead starts."</p>
+      if state.tool == :paint {
+        <p>"Drag to paint, or tap for a dab. Choose another tool to see the icing in full."</p>
+      } else {
+        <p>"Drag on the slate to draw a shape. Tap to choose where the bead starts."</p>
+      }
     </header>
     <CookieControls/>
     <ColorControls/>
@@ -29,6 +33,9 @@ view CookieControls() {
       </button>
       <button aria-pressed={state.tool == :cut} on.click={state.choose_tool(:cut)}>
         <Icon name={icons.scissors}/>"Cut holes"
+      </button>
+      <button aria-pressed={state.tool == :paint} on.click={state.choose_tool(:paint)}>
+        <Icon name={icons.paintbrush}/>"Paint"
       </button>
     </div>
     <div class="buttons">
@@ -58,16 +65,29 @@ view ColorControls() {
   var centimeters = 30
 
   <section>
-    <h2>"Load a color"</h2>
+    <h2>
+      if state.tool == :paint { "Paint with {state.paint_flavor.label}" } else { "Load a color" }
+    </h2>
     <div class="swatches">
       for flavor in Flavor.all {
-        <button
-          class="plain"
-          aria-label="Load {flavor.label}"
-          on.click={state.load(Batch { flavor, length: @centimeters * ticks_per_cm })}
-        >
-          <Dab flavor={flavor}/>
-        </button>
+        if state.tool == :paint {
+          <button
+            class="plain"
+            aria-label="Paint with {flavor.label}"
+            aria-pressed={state.paint_flavor == flavor}
+            on.click={state.pick_paint(flavor)}
+          >
+            <Dab flavor={flavor}/>
+          </button>
+        } else {
+          <button
+            class="plain"
+            aria-label="Load {flavor.label}"
+            on.click={state.load(Batch { flavor, length: @centimeters * ticks_per_cm })}
+          >
+            <Dab flavor={flavor}/>
+          </button>
+        }
       }
     </div>
     <label class="slider">

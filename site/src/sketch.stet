@@ -2,6 +2,7 @@
 import shading { Vec2 }
 import ./plan/curve
 import ./plan/dough { Effect, Stroke, patch, rope }
+import ./rules/bag { Flavor }
 
 const shortest_step = 1.5
 const longest_tap = 4
@@ -10,9 +11,12 @@ const longest_tap = 4
 const widest_opening = 50
 const widest_overlap = 12
 
-pub type Sketch { effect: Effect, places: List<Vec2> }
+// With `paint`, the stroke is painted, and the dough is left as it is.
+pub type Sketch { effect: Effect, pub readonly paint: Flavor?, places: List<Vec2> }
 
-pub fn Sketch.new(effect: Effect, place: Vec2) -> Sketch { Sketch { effect, places: [place] } }
+pub fn Sketch.new(effect: Effect, place: Vec2, paint: Flavor? = none) -> Sketch {
+  Sketch { effect, paint, places: [place] }
+}
 
 pub fn Sketch.extend(edit self, place: Vec2) {
   if (place - @last_place()).length() >= shortest_step { @places.push(place) }

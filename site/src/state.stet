@@ -4,28 +4,31 @@ import ./camera { Camera }
 import ./draw/scene { Options }
 import ./kitchen { Kitchen }
 import ./nozzle { Nozzle }
-import ./plan/dough { Effect }
+import ./paint { Coat, dab }
 import ./recipes { Recipe }
-import ./rules/bag { Batch }
+import ./rules/bag { Batch, Flavor }
 import ./sketch { Sketch }
 
 // The camera aims this far ahead of the nozzle, which makes up for how slowly it follows.
 const camera_lag_steps = 25
 
+pub type Tool = add | cut | paint
+
 pub var world = Kitchen(Random.below(1_000_000))
 pub var lens = Camera {}
 pub var is_close_up = false
 pub var options = Options {}
-pub var tool = Effect.add
+pub var tool = Tool.add
+pub var paint_flavor = Flavor.cherry
 pub var drawing: Sketch? = none
 var pointer_id = 0
 
 pub fn step() {
   @world.step()
 
-  // The slate holds still while someone is drawing on it.
+  // The slate holds still while someone is drawing on it, and is all in view for painting.
   if @drawing is not none { return }
-  follows = @is_close_up and @world.piping.stage == :piping
+  follows = @is_close_up and @tool != :paint and @world.piping.stage == :piping
   @lens.glide(
     if follows {
       @world.piping.nozzle_at(@world.piped_after(camera_lag_steps))
@@ -39,7 +42,8 @@ pub fn resize(aspect: F32) { @lens.aspect = aspect }
 
 // ## The controls
 
-pub fn choose_tool(effect: Effect) { @tool = effect }
+pub fn choose_tool(chosen: Tool) { @tool = chosen }
+pub fn pick_paint(flavor: Flavor) { @paint_flavor = flavor }
 pub fn bake(recipe: Recipe) { @world.bake(recipe) }
 pub fn undo() { @world.undo() }
 pub fn set_touring(is_on: Bool) { @world.is_touring = is_on }
@@ -64,7 +68,14 @@ pub fn clear() {
 // The first pointer to go down has the slate until it lifts.
 pub fn press(event: PointerEvent) {
   if @drawing is not none or event.button != 0 { return }
-  (@drawing, @pointer_id) = (Sketch(@tool, place_of(event)), event.id)
+  place = place_of(event)
+  @drawing = match @tool {
+    :add => Sketch(:add, place)
+    :cut => Sketch(:cut, place)
+    :paint => Sketch(:add, place, paint: @paint_flavor)
+  }
+
+  @pointer_id = event.id
   @world.is_touring = false
 }
 
@@ -76,7 +87,9 @@ pub fn move(event: PointerEvent) {
 pub fn lift(event: PointerEvent) {
   if event.id != @pointer_id { return }
   line = @drawing.take() else return
-  if line.stroke() is some(stroke) {
+  if line.paint is some(flavor) {
+    @world.paint(Coat { stroke: line.stroke() else dab(line.last_place()), flavor })
+  } else if line.stroke() is some(stroke) {
     @world.draw(stroke)
   } else {
     @world.start_at(line.last_place())

@@ -5,6 +5,7 @@ import shading { Quad, Rgb, Vec2, smoothstep, srgb, vec2, white }
 import ../plan/curve { around, distance_to_segment }
 import ../plan/dough { Stroke }
 import ../plan/plan { Plan }
+import ../rules/bag { Flavor }
 import ./light { coverage }
 
 const lobe_colors = [
@@ -94,8 +95,9 @@ pub fn signs(layout: Plan) -> List<Dash> {
 }
 
 // The stroke that's being drawn. An outline shows where it will be closed.
-pub fn preview(stroke: Stroke) -> List<Dash> {
-  color = if stroke.effect == :add { raw_dough } else { warning }
+pub fn preview(stroke: Stroke, paint: Flavor?) -> List<Dash> {
+  color = paint.map(flavor => srgb(flavor.hex))
+    else (if stroke.effect == :add { raw_dough } else { warning })
   count = if stroke.is_filled { stroke.places.size } else { stroke.places.size - 1 }
   List.filled_by(count, i => Dash {
     from: stroke.places[i],

@@ -12,8 +12,16 @@ const shade = rgb(0.09, 0.025, 0.005)
 
 pub data Piece { from: Knot, to: Knot }
 
-// `piped` and `glint` are distances along the bead. A star tip leaves ridges.
-pub data Finish { piped: F32, glint: F32, is_ridged: Bool, top_left: Vec2, pixel_size: F32 }
+// `piped` and `glint` are distances along the bead. A star tip leaves ridges. `girth` is the
+// share of the bead's thickness that's drawn.
+pub data Finish {
+  piped: F32,
+  glint: F32,
+  is_ridged: Bool,
+  girth: F32,
+  top_left: Vec2,
+  pixel_size: F32,
+}
 
 // A pixel's own position is rounded differently in each quad, which would leave pinholes between
 // them.
@@ -44,7 +52,7 @@ pub fn Piece.quad(self, finish: Finish) -> Quad {
 }
 
 // The first piece and the one at the nozzle also draw what's beyond them, which rounds the ends.
-fn Piece.spot_at(self, place: Vec2, piped: F32) -> Spot? {
+fn Piece.spot_at(self, place: Vec2, piped: F32, girth: F32) -> Spot? {
   past_start = (place - @from.place).dot(@from.heading)
   past_end = (place - @to.place).dot(@to.heading)
   if (past_start < 0 and @from.distance > 0) or (past_end >= 0 and @to.distance < piped) {
@@ -58,18 +66,19 @@ fn Piece.spot_at(self, place: Vec2, piped: F32) -> Spot? {
   Spot {
     offset: place - @from.place.mix(@to.place, share) - bow,
     heading: @from.heading.mix(@to.heading, share),
-    radius: mix(@from.radius, @to.radius, share),
+    radius: mix(@from.radius, @to.radius, share) * girth,
     distance: @from.distance + length * share,
   }
 }
 
 pub fn Piece.shadow_at(self, pixel: Fragment, finish: Finish) -> Rgba? {
-  spot = try @spot_at(finish.place_of(pixel) - shadow_slant, finish.piped)
+  spot =
+    try @spot_at(finish.place_of(pixel) - shadow_slant * finish.girth, finish.piped, finish.girth)
   shade.with_alpha(0.8 * smoothstep(1.4, 0.8, spot.offset.length() / spot.radius))
 }
 
 pub fn Piece.color_at(self, pixel: Fragment, colors: [Band], finish: Finish) -> Rgba? {
-  spot = try @spot_at(finish.place_of(pixel), finish.piped)
+  spot = try @spot_at(finish.place_of(pixel), finish.piped, finish.girth)
   inside = spot.radius - spot.offset.length()
   if inside < -finish.pixel_size { return none }
 
@@ -108,6 +117,6 @@ pub fn Piece.guide_quad(self) -> Quad { Quad.stroke(@from.place, @to.place, 1) }
 
 // The route ahead is scored lightly into the cookie.
 pub fn Piece.guide_at(self, pixel: Fragment, finish: Finish) -> Rgba? {
-  spot = try @spot_at(finish.place_of(pixel), @to.distance + 1)
+  spot = try @spot_at(finish.place_of(pixel), @to.distance + 1, 1)
   shade.with_alpha(0.42 * coverage(0.2 - spot.offset.length(), finish.pixel_size))
 }

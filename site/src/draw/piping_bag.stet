@@ -58,14 +58,20 @@ fn Pose.radius_at(self, along: F32) -> F32 {
   max(cone * shoulder, frill)
 }
 
-pub fn Pose.shadow_at(self, pixel: Fragment) -> Rgba {
+pub fn Pose.shadow_at(self, pixel: Fragment, opacity: F32) -> Rgba {
   (along, across) = @locate(pixel)
   blur = 0.6 + abs(along) * 7
   ends = smoothstep(-0.01, 0.02, along) * smoothstep(1.05, 0.75, along)
-  black.with_alpha(0.5 * ends * smoothstep(-blur, blur, @radius_at(along) - abs(across)))
+  black.with_alpha(0.5 * opacity * ends * smoothstep(-blur, blur, @radius_at(along) - abs(across)))
 }
 
-pub fn Pose.color_at(self, pixel: Fragment, contents: [Band], pixel_size: F32) -> Rgba? {
+pub fn Pose.color_at(
+  self,
+  pixel: Fragment,
+  contents: [Band],
+  opacity: F32,
+  pixel_size: F32,
+) -> Rgba? {
   (along, across) = @locate(pixel)
   (axis, length) = ((@top - @tip).normalize_or_zero(), (@top - @tip).length())
   radius = max(@radius_at(along), 0.1)
@@ -78,7 +84,7 @@ pub fn Pose.color_at(self, pixel: Fragment, contents: [Band], pixel_size: F32) -
   inside = min(radius - abs(across), min(level, 1 - level + sin(across * 1.6) * 0.008) * length)
   if inside < -pixel_size { return none }
   color = material(level, across / radius, normal, contents)
-  color.rgb().with_alpha(color.a * coverage(inside, pixel_size))
+  color.rgb().with_alpha(color.a * opacity * coverage(inside, pixel_size))
 }
 
 fn material(level: F32, across: F32, normal: Vec3, contents: [Band]) -> Rgba {

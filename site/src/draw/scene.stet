@@ -8,14 +8,19 @@ import ../camera { Camera }
 import ../kitchen { Kitchen }
 import ../piping { Piping }
 import ../plan/bead { to_mm }
-import ../plan/dough { Stroke }
+import ../sketch { Sketch }
 import ./bands
-import ./chalk
+import ./chalk { Dash }
 import ./cookie
 import ./icing { Finish, Piece }
+import ./painting
 import ./piping_bag
 import ./plan_view { PlanView }
 import ./tabletop
+
+// While the paint shows, the bead is thinned to a thread and the bag fades, so as not to hide it.
+const thread_girth = 0.22
+const ghost_opacity = 0.25
 
 // The choices that change only how things look.
 pub data Options { is_ridged: Bool = false, shows_rings: Bool = false }
@@ -25,6 +30,8 @@ pub type Scene {
   dough: Grid<cookie.Sample>,
   plan: PlanView,
   pieces: gpu.Buffer<Piece>? = none,
+  painting_number: Int,
+  paint: gpu.Buffer<Dash>,
 }
 
 pub fn Scene.new(kitchen: Kitchen) -> Scene {
@@ -32,12 +39,19 @@ pub fn Scene.new(kitchen: Kitchen) -> Scene {
     cookie_number: kitchen.cookie_number,
     dough: cookie.samples_of(kitchen.piping.plan),
     plan: PlanView(kitchen.piping.plan),
+    painting_number: kitchen.painting_number,
+    paint: painting.dashes_of(kitchen.design.painting),
   }
 }
 
 pub fn Scene.catch_up(edit self, kitchen: Kitchen) {
   if @cookie_number != kitchen.cookie_number { self = Scene(kitchen) }
   @plan.catch_up(kitchen.piping.plan)
+  if @painting_number != kitchen.painting_number {
+    (@painting_number, @paint) =
+      (kitchen.painting_number, painting.dashes_of(kitchen.design.painting))
+  }
+
   if @pieces is none and kitchen.piping.bead is some(ready) {
     @pieces = gpu.Buffer.of(icing.pieces_of(ready))
   }
@@ -49,27 +63,31 @@ pub fn Scene.draw(
   kitchen: Kitchen,
   camera: Camera,
   options: Options,
-  unfinished: Stroke?,
+  shows_paint: Bool,
+  unfinished: Sketch?,
 ) {
-  frame = Frame.new(canvas)
+  var frame = Frame.new(canvas)
+  painted = painting.picture(edit frame, @paint, shows_paint)
   pixel_size = camera.rectangle().size.y / F32(frame.height)
   frame.render_to_screen(black, (edit pass) => {
     pass.camera = camera.rectangle()
     pass.fill(pixel => {
       place = pixel.position_2d()
-      cookie.laid_over(tabletop.color_at(place, pixel_size), @dough, place, pixel_size)
+      paint = painting.color_at(painted, place)
+      cookie.laid_over(tabletop.color_at(place, pixel_size), @dough, paint, place, pixel_size)
     })
 
     if options.shows_rings {
       @plan.draw_rings(edit pass, pixel_size)
     } else {
       @plan.draw_progress(edit pass, kitchen.piping, pixel_size)
-      @draw_bead(edit pass, kitchen, options.is_ridged, pixel_size)
-      draw_bag(edit pass, kitchen, pixel_size)
+      girth: F32 = if shows_paint { thread_girth } else { 1 }
+      @draw_bead(edit pass, kitchen, options.is_ridged, girth, pixel_size)
+      draw_bag(edit pass, kitchen, if shows_paint { ghost_opacity } else { 1 }, pixel_size)
     }
 
-    if unfinished is some(stroke) {
-      chalk.draw(edit pass, gpu.Buffer.of(chalk.preview(stroke)), pixel_size)
+    if unfinished is some(line) and line.stroke() is some(stroke) {
+      chalk.draw(edit pass, gpu.Buffer.of(chalk.preview(stroke, line.paint)), pixel_size)
     }
   })
 }
@@ -79,6 +97,7 @@ fn Scene.draw_bead(
   edit pass: RenderPass,
   kitchen: Kitchen,
   is_ridged: Bool,
+  girth: F32,
   pixel_size: F32,
 ) {
   pieces = @pieces else return
@@ -88,6 +107,7 @@ fn Scene.draw_bead(
     piped: to_mm(kitchen.bag.piped - 1),
     glint: glint(kitchen.piping),
     is_ridged,
+    girth,
     top_left: pass.camera.top_left,
     pixel_size,
   }
@@ -113,20 +133,20 @@ fn Scene.draw_bead(
   )
 }
 
-fn draw_bag(edit pass: RenderPass, kitchen: Kitchen, pixel_size: F32) {
+fn draw_bag(edit pass: RenderPass, kitchen: Kitchen, opacity: F32, pixel_size: F32) {
   pose = piping_bag.pose(kitchen.piping, kitchen.bag.piped) else return
   contents = gpu.Buffer.of(bands.in_bag(kitchen.bag))
   pass.draw_quads(
     gpu.Buffer.of([pose.shadow()]),
     :alpha,
     it => it.quad(),
-    (pixel, it) => it.shadow_at(pixel),
+    (pixel, it) => it.shadow_at(pixel, opacity),
   )
   pass.draw_quads(
     gpu.Buffer.of([pose]),
     :alpha,
     it => it.quad(),
-    (pixel, it) => it.color_at(pixel, contents.items(), pixel_size),
+    (pixel, it) => it.color_at(pixel, contents.items(), opacity, pixel_size),
   )
 }
 

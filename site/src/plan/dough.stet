@@ -8,7 +8,7 @@ import ./field { Field, center_of }
 const edge_width: F32 = 2
 
 // No dough goes in this many cells at the border, so every outline closes on the board.
-const margin = 4
+pub const margin = 4
 
 pub type Effect = add | cut
 

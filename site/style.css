@@ -79,7 +79,14 @@ h2 { font-size: 1rem; }
 }
 
 .queue li { flex: none; display: flex; align-items: center; gap: 0.25rem; margin: 0; font-variant-numeric: tabular-nums; }
-.queue .dab { width: 1rem; }
+.queue .dab, .totals .dab { flex: none; width: 1rem; }
+
+.match { display: flex; flex-wrap: wrap; align-items: center; gap: 0.2rem; }
+.match strong { flex: 1; white-space: nowrap; }
+.match button { padding-inline: 0.5rem; }
+.totals { display: grid; grid-template-columns: 1fr 1fr; align-content: start; margin: 0; padding: 0; }
+.totals li { display: flex; align-items: center; gap: 0.25rem; margin: 0; line-height: 1.25rem; white-space: nowrap; }
+.totals .hint { grid-column: span 2; }
 
 @media (max-aspect-ratio: 1) {
   main { flex-direction: column; }

@@ -359,3 +359,63 @@ test "the paint and the marks show over the icing while Paint is chosen, even if
   look(tab)
   expect is_slate(color_at(tab, 20.0, 200.0)) and not is_mostly(tab, 234.0, 173.0, is_cookie)
 }
+
+fn saved(tab: BrowserTab, button: Str) -> Text {
+  tab.click(button)
+  (tab.downloads().last() else panic("expected a file")).text()
+}
+
+fn summary_of(tab: BrowserTab) -> List<Text> { tab.texts(css(".match strong, .totals li")) }
+
+fn has_nothing_to_match(tab: BrowserTab) -> Bool {
+  expect tab.is_disabled("Save list") == tab.is_disabled("New bag to match")
+  tab.is_disabled("Save list")
+}
+
+test "painted wings are counted, saved, loaded and piped" {
+  set_time_limit(240s)
+  tab = open_kitchen()
+  paint_left_wings(tab)
+  expect has_nothing_to_match(tab) and summary_of(tab) == [""]
+  skip_ahead(tab, 4s)
+  expect summary_of(tab) == ["15 batches", "Vanilla 373.9 cm", "Cherry 284.2 cm"]
+  (list, drawing) = (saved(tab, "Save list"), saved(tab, "Save SVG"))
+  expect list.lines().size == 15 and list.lines()[1] == "2. Cherry 29.8 cm"
+  expect drawing.lines().count(line => line.contains(`stroke="#fff3dc"`)) == 8
+  expect drawing.lines().count(line => line.contains(`stroke="#e0233f"`)) == 7
+
+  tab.click("Add dough")
+  tab.click("Load Mint")
+  tab.click("New bag to match")
+  tab.type("Batch", "10")
+  tab.click("Load Sky")
+  tab.type("Speed", "80")
+  skip_ahead(tab, 14s)
+  look(tab)
+  expect caption_of(tab) == "One unbroken bead, 6.58 m long. 2 lobes are out of reach."
+  expect tab.texts(css(".queue li")) == ["Sky 10 cm"]
+  expect is_mostly(tab, 104.0, 173.0, is_red) and is_mostly(tab, 196.0, 173.0, is_pale)
+  expect saved(tab, "Save list") == list and saved(tab, "Save SVG") == drawing
+}
+
+fn is_pale(color: TestColor) -> Bool { color.r > 180 and color.g > 160 and color.b > 140 }
+
+test "a dab beside the bead makes one Vanilla batch, and neither it nor Undo stops the piping" {
+  set_time_limit(240s)
+  tab = open_kitchen()
+  skip_ahead(tab, 6s)
+  tab.type("Speed", "0")
+  (before, bag, drawing) = (caption_of(tab), tab.texts(css(".queue li")), saved(tab, "Save SVG"))
+  expect has_nothing_to_match(tab) and drawing.contains(`stroke="black"`)
+
+  tab.click("Paint")
+  tab.click("Paint with Sky")
+  tap(tab, 173.0, 22.0)
+  expect summary_of(tab) == ["1 batch", "Vanilla 658.1 cm"]
+  expect saved(tab, "Save list") == "1. Vanilla 658.1 cm\n"
+  expect saved(tab, "Save SVG") == drawing.replace("black", "#fff3dc")
+
+  tab.click("Undo")
+  expect has_nothing_to_match(tab) and saved(tab, "Save SVG") == drawing
+  expect caption_of(tab) == before and tab.texts(css(".queue li")) == bag
+}

@@ -1,6 +1,7 @@
 // The controls beside the picture.
 import icons { Icon }
 import ./kitchen { ticks_per_cm }
+import ./listing
 import ./nozzle { Nozzle }
 import ./plotter
 import ./recipes { Recipe }
@@ -113,7 +114,46 @@ view ColorControls() {
       />
       <button class="small ghost" on.click={state.take_empty_bag()}>"New bag"</button>
     </div>
+    <MatchControls/>
   </section>
+}
+
+view MatchControls() {
+  live count = state.world.matching.batches.size
+
+  // There's room for every color in the painting, so that the controls below stay put while a new
+  // bead is planned.
+  live color_count = Flavor.all.count(
+    flavor => flavor == :vanilla or state.world.design.painting.any(coat => coat.flavor == flavor)
+  )
+
+  <div class="match">
+    <strong>
+      if @count > 0 { {@count.with_noun("batch", "batches")} }
+    </strong>
+    <button class="small" disabled={@count == 0} on.click={state.take_matching_bag()}>
+      "New bag to match"
+    </button>
+    <button class="small ghost" disabled={@count == 0} on.click={save_list()}>"Save list"</button>
+  </div>
+  <ul
+    class="totals"
+    aria-label="Each color's total"
+    style.min-height="{F64(@color_count.ceil_div(2)) * 1.25}rem"
+  >
+    for total in listing.totals(state.world.matching.batches) key total.flavor {
+      <li><Dab flavor={total.flavor}/>{listing.label(total)}</li>
+    }
+    if state.world.design.painting.is_empty() {
+      <li class="muted hint">"Paint the cookie to work out its batches."</li>
+    }
+  </ul>
+}
+
+fn save_list() {
+  Files.download(
+    Files.from_bytes("batches.txt", "text/plain", listing.text(state.world.matching.batches))
+  )
 }
 
 view NozzleControls() {
@@ -169,7 +209,14 @@ view ViewControls() {
 
 fn save_svg() {
   whole = state.world.piping.bead else return
-  Files.download(Files.from_bytes("bead.svg", "image/svg+xml", plotter.svg(whole.route)))
+  batches = state.world.matching.batches
+  drawing = if batches.is_empty() {
+    plotter.svg(whole.route)
+  } else {
+    plotter.svg_in_color(whole, batches)
+  }
+
+  Files.download(Files.from_bytes("bead.svg", "image/svg+xml", drawing))
 }
 
 view Dab(flavor: Flavor) {

@@ -49,6 +49,7 @@ pub fn undo() { @world.undo() }
 pub fn set_touring(is_on: Bool) { @world.is_touring = is_on }
 pub fn load(batch: Batch) { @world.load(batch) }
 pub fn take_empty_bag() { @world.take_empty_bag() }
+pub fn take_matching_bag() { @world.take_matching_bag() }
 pub fn set_topping_up(is_on: Bool) { @world.tops_up = is_on }
 pub fn fit(size: Nozzle) { @world.fit(size) }
 pub fn set_speed(speed: Size) { @world.speed = speed }

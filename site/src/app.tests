@@ -419,3 +419,38 @@ test "a dab beside the bead makes one Vanilla batch, and neither it nor Undo sto
   expect has_nothing_to_match(tab) and saved(tab, "Save SVG") == drawing
   expect caption_of(tab) == before and tab.texts(css(".queue li")) == bag
 }
+
+fn open_striped_slate() -> BrowserTab {
+  tab = open_kitchen()
+  drag_through(tab, [
+    (0.0, 0.0), (8.0, 0.0), (292.0, 0.0), (300.0, 0.0), (300.0, 8.0), (300.0, 222.0),
+    (300.0, 230.0), (292.0, 230.0), (8.0, 230.0), (0.0, 230.0), (0.0, 222.0), (0.0, 8.0),
+  ])
+  tab.click("Fine")
+  tab.click("Paint")
+  tab.click("Paint with Sky")
+  for x in 15..=285 by 30 { drag_through(tab, [(F64(x), 0.0), (F64(x), 230.0)]) }
+  tab.click("Add dough")
+  skip_ahead(tab, 4s)
+  tab
+}
+
+test "hundreds of batches leave every control in reach, and run out with the bead" {
+  set_time_limit(240s)
+  tab = open_striped_slate()
+  expect summary_of(tab)[0] == "751 batches"
+  (panel_box, last_box) =
+    (tab.bounding_box(css("aside")), tab.bounding_box(css("aside > :last-child")))
+  tab.click("New bag to match")
+  rows = tab.texts(css(".queue li"))
+  expect rows.size == 41 and rows[40] == "and 711 more"
+  expect tab.bounding_box(css("aside")) == panel_box
+    and not tab.overflows_horizontally(css("aside"))
+  expect tab.bounding_box(css("aside > :last-child")) == last_box
+
+  tab.type("Speed", "80")
+  skip_ahead(tab, 27s)
+  expect caption_of(tab) == "One unbroken bead, 17.46 m long."
+  expect tab.texts(css(".queue li")) == ["Nothing in the bag"]
+  expect saved(tab, "Save list").lines().size == 751
+}

@@ -8,6 +8,9 @@ import ./recipes { Recipe }
 import ./rules/bag { Batch, Flavor }
 import ./state
 
+// A row for each of hundreds of batches would halve the frame rate.
+const most_listed = 40
+
 pub view Panel() {
   <aside>
     <header>
@@ -97,12 +100,16 @@ view ColorControls() {
       <span>"{@centimeters} cm"</span>
     </label>
     <ol class="queue" aria-label="In the bag">
-      for i, batch in state.world.bag.waiting() key i {
+      waiting = state.world.bag.waiting()
+      for i, batch in waiting[..min(waiting.size, most_listed)] key state.world.bag.finished + i {
         <li>
           <Dab flavor={batch.flavor}/>
           <span class="sr-only">"{batch.flavor.label} "</span>
           "{batch.length.ceil_div(ticks_per_cm)} cm"
         </li>
+      }
+      if waiting.size > most_listed {
+        <li class="muted">"and {waiting.size - most_listed} more"</li>
       }
       if state.world.bag.is_empty() { <li class="muted">"Nothing in the bag"</li> }
     </ol>

@@ -41,7 +41,8 @@ h1 { font-size: 1.55rem; font-style: italic; color: #b02545; }
 h2 { font-size: 1rem; }
 
 .segmented { display: flex; width: 100%; }
-.segmented button { flex: 1; padding-inline: 0.4rem; }
+.segmented button { flex: 1; }
+.tools button { flex: auto; padding-inline: 0.3rem; }
 .buttons { display: grid; grid-template-columns: repeat(3, minmax(0, 1fr)); gap: 0.3rem; }
 .buttons button { padding-inline: 0; }
 .spread { display: flex; align-items: center; justify-content: space-between; }

@@ -31,7 +31,7 @@ pub view Panel() {
 view CookieControls() {
   <section>
     <h2>"Cookie"</h2>
-    <div class="segmented" role="group" aria-label="What a drag does">
+    <div class="segmented tools" role="group" aria-label="What a drag does">
       <button aria-pressed={state.tool == :add} on.click={state.choose_tool(:add)}>
         <Icon name={icons.pencil}/>"Add dough"
       </button>

@@ -10,7 +10,7 @@ import ./piping { Piping, steps_per_second }
 import ./plan/dough { Stroke }
 import ./plan/plan { Plan }
 import ./recipes { Recipe }
-import ./rules/bag { Bag, Batch, Flavor }
+import ./rules/bag { Bag, Batch, Flavor, total }
 import ./rules/segment { ticks_per_mm }
 
 pub const ticks_per_cm = 10 * ticks_per_mm
@@ -47,6 +47,9 @@ pub type Kitchen {
 }
   // The bag never gives more than the bead's length, and so gives nothing while there's no bead.
   claim @piping.agrees_with(@bag)
+  // There are batches to match just when there's paint and a bead, and they're as long as the bead.
+  claim @matching.batches.is_empty() == (@design.painting.is_empty() or @piping.bead is none)
+  claim @matching.batches.is_empty() or total(@matching.batches) == @piping.length()
   // Only a new bag throws icing away. On one cookie, batches are only added at the back and what's
   // been piped stays. The next cookie begins with just what was waiting.
   claim every method except [take_empty_bag, take_matching_bag] {
@@ -126,7 +129,10 @@ pub fn Kitchen.take_matching_bag(edit self) {
   for batch in batches { @bag.load(batch) }
 }
 
-pub fn Kitchen.start_over(edit self) {
+pub fn Kitchen.start_over(edit self) { @start_on(@design) }
+
+fn Kitchen.start_on(edit self, take design: Design) {
+  @design = design
   @piping = @design.begin_piping()
   @matching = Matching()
   @bag.begin_bead()
@@ -160,14 +166,15 @@ fn Kitchen.shape_by_hand(edit self, take design: Design) {
 }
 
 fn Kitchen.change_to(edit self, take design: Design) {
-  @history.record(replace(edit @design, design))
-  @start_over()
+  @history.record(@design)
+  @start_on(design)
 }
 
 // This ends the tour too, but the piping carries on.
 pub fn Kitchen.paint(edit self, take coat: Coat) {
   claim identical(@piping, old @piping) and @bag == old @bag
   claim @cookie_number == old @cookie_number
+  claim identical(@design, Design { ..old @design, painting: @design.painting })
 
   @is_touring = false
   @history.record(@design)
@@ -179,15 +186,16 @@ pub fn Kitchen.paint(edit self, take coat: Coat) {
 // Only painting adds a coat, so a step that takes one away has changed nothing else.
 pub fn Kitchen.undo(edit self) {
   claim if @design.painting.size < old @design.painting.size {
-    identical(@piping, old @piping) and @bag == old @bag and @cookie_number == old @cookie_number
+    identical(@piping, old @piping)
+      and @bag == old @bag
+      and @cookie_number == old @cookie_number
+      and identical(@design, Design { ..old @design, painting: @design.painting })
   }
 
-  coat_count = @design.painting.size
-  if not @history.undo(edit @design) { return }
-  if @design.painting.size < coat_count {
-    @painting_number += 1
-    @matching.catch_up(@design.painting, @piping.bead)
-  } else {
-    @start_over()
-  }
+  var earlier = copy @design
+  if not @history.undo(edit earlier) { return }
+  if earlier.painting.size >= @design.painting.size { return @start_on(earlier) }
+  @design.painting = earlier.painting
+  @painting_number += 1
+  @matching.catch_up(@design.painting, @piping.bead)
 }

@@ -32,6 +32,12 @@ pub fn svg_in_color(line: Bead, batches: [Batch]) -> Text {
 }
 
 fn polyline(points: [Point], flavor: Flavor) -> Text {
+  spec start = pen_down("#{flavor.hex.hex(6)}")
+  claim result.starts_with(start) and result.ends_with(pen_up)
+  claim if points.size > 0 {
+    spells(result.bytes[start.size..result.size - pen_up.size], points)
+  }
+
   pen_down("#{flavor.hex.hex(6)}") + path(points) + pen_up
 }
 

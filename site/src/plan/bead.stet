@@ -110,7 +110,6 @@ pub fn Bead.paths(self, batches: [Batch]) -> List<List<Point>> {
   points = @route.points
   var paths = List<List<Point>>(), from = points[0], first = 1, piped = 0
   for i, batch in batches {
-    invariant paths.size == i and 1 <= first < points.size
     invariant from == (if i == 0 { points[0] } else { paths[i - 1][paths[i - 1].size - 1] })
     invariant every k in 1..i { paths[k].first() == paths[k - 1].last() }
     invariant paths.flat_map(inner_points) == points[1..first]

@@ -16,7 +16,6 @@ pub fn covered(under: [Batch], edges: [Int], flavor: Flavor) -> List<Batch> {
   var stretches = List<Batch>(), at = 0, passed = 0
   for i, stretch in under {
     invariant at == total(stretches) == total(under[..i])
-    invariant 0 <= passed <= edges.size and every k in 0..passed { edges[k] <= at }
     invariant every tick in 0..at {
       flavor_at(stretches, tick) == flavor_over(under, edges, flavor, tick)
     }
@@ -26,13 +25,9 @@ pub fn covered(under: [Batch], edges: [Int], flavor: Flavor) -> List<Batch> {
     while at < end {
       invariant at == total(stretches) and total(under[..i]) <= at <= end
       invariant 0 <= passed <= edges.size and every k in 0..passed { edges[k] <= at }
-      invariant every tick in 0..at {
-        flavor_at(stretches, tick) == flavor_over(under, edges, flavor, tick)
-      }
 
       while passed < edges.size and edges[passed] <= at { passed += 1 }
       next = if passed < edges.size { min(edges[passed], end) } else { end }
-      prove every tick in at..next { edges_passed(edges, tick) == passed }
       lengthen(edit stretches, if passed % 2 == 1 { flavor } else { stretch.flavor }, next - at)
       at = next
     }

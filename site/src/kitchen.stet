@@ -119,12 +119,18 @@ pub fn Kitchen.take_empty_bag(edit self) {
   (@bag, @tops_up, @is_touring) = (Bag(), false, false)
 }
 
-// The planner gives the same bead again, since the design hasn't changed.
+// The planner gives the same bead again, since the design hasn't changed. Until it has, there's
+// nothing to match, so a double click doesn't throw the new bag away.
 pub fn Kitchen.take_matching_bag(edit self) {
-  claim @bag.loaded == old @matching.batches and @bag.piped == 0
-  claim not @tops_up and not @is_touring
+  claim if old @matching.batches.is_empty() {
+    identical(self, old self)
+  } else {
+    @bag.loaded == old @matching.batches and @bag.piped == 0 and not @tops_up and not @is_touring
+  }
+  claim identical(@design, old @design)
 
   batches = @matching.batches
+  if batches.is_empty() { return }
   @take_empty_bag()
   for batch in batches { @bag.load(batch) }
 }

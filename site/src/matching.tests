@@ -6,6 +6,7 @@ import ./nozzle { Nozzle }
 import ./paint { any_coat, dab, walk }
 import ./plan/dough { disk, patch, rope }
 import ./plan/survey
+import ./recipes { Recipe }
 import ./rules/bag { Flavor }
 import ./rules/stretches { runs_in }
 
@@ -134,6 +135,29 @@ test "a second bag to match pipes the same cookie again" {
   kitchen.take_matching_bag()
   pipe_to_the_end(edit kitchen)
   expect kitchen.piping == first.piping and kitchen.bag == first.bag and kitchen.bag.is_empty()
+}
+
+test "asking again before there's a bead keeps the bag that was loaded to match" {
+  var kitchen = with_cherry_wings()
+  kitchen.take_matching_bag()
+  kitchen.take_matching_bag()
+  expect kitchen.bag.waiting().size == 15
+}
+
+test "on any cookie, with any nozzle and start, a bag to match runs out at the bead's end" {
+  set_time_limit(120s)
+  recipe = each(Recipe.all)
+  var rng = random.new(Int(recipe)), kitchen = Kitchen(1)
+  kitchen.bake(recipe)
+  kitchen.fit(Nozzle.all[Int(recipe) % 3])
+  kitchen.start_at(center + vec2(F32(rng.below(60)), 20))
+  for _ in 0..10 { kitchen.paint(any_coat(edit rng, center, 150)) }
+  await_bead(edit kitchen)
+  first = copy kitchen
+  kitchen.take_matching_bag()
+  pipe_to_the_end(edit kitchen)
+  expect kitchen.piping.stage == :finished and kitchen.bag.is_empty()
+  expect kitchen.piping.bead == first.piping.bead and kitchen.bag.loaded == first.matching.batches
 }
 
 test "after a fresh start, what's left of a bag to match comes out first, and runs short" {

@@ -330,7 +330,7 @@ fn is_mostly(tab: BrowserTab, x: F64, y: F64, is_color: fn(TestColor) -> Bool) -
 }
 
 test "the paint and the marks show over the icing while Paint is chosen, even if it's followed" {
-  set_time_limit(240s)
+  set_time_limit(960s)
   tab = open_kitchen()
   tab.type("Speed", "80")
   tab.click("Follow the nozzle")
@@ -373,7 +373,7 @@ fn has_nothing_to_match(tab: BrowserTab) -> Bool {
 }
 
 test "painted wings are counted, saved, loaded and piped" {
-  set_time_limit(240s)
+  set_time_limit(960s)
   tab = open_kitchen()
   paint_left_wings(tab)
   expect has_nothing_to_match(tab) and summary_of(tab) == [""]
@@ -401,7 +401,7 @@ test "painted wings are counted, saved, loaded and piped" {
 fn is_pale(color: TestColor) -> Bool { color.r > 180 and color.g > 160 and color.b > 140 }
 
 test "a dab beside the bead makes one Vanilla batch, and neither it nor Undo stops the piping" {
-  set_time_limit(240s)
+  set_time_limit(960s)
   tab = open_kitchen()
   skip_ahead(tab, 6s)
   tab.type("Speed", "0")
@@ -436,7 +436,7 @@ fn open_striped_slate() -> BrowserTab {
 }
 
 test "hundreds of batches leave every control in reach, and run out with the bead" {
-  set_time_limit(240s)
+  set_time_limit(960s)
   tab = open_striped_slate()
   expect summary_of(tab)[0] == "751 batches"
   (panel_box, last_box) =

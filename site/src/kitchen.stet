@@ -127,6 +127,7 @@ pub fn Kitchen.take_matching_bag(edit self) {
   } else {
     @bag.loaded == old @matching.batches and @bag.piped == 0 and not @tops_up and not @is_touring
   }
+
   claim identical(@design, old @design)
 
   batches = @matching.batches

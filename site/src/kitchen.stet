@@ -66,8 +66,10 @@ pub type Kitchen {
       or @cookie_number == old @cookie_number
         and (old @piping.bead is none or identical(@piping.bead, old @piping.bead))
   }
-  // Only a step squeezes any out.
-  claim every method except [step] { @bag.piped == old @bag.piped or @bag.piped == 0 }
+  // Only a step, or finishing at once, squeezes any out.
+  claim every method except [step, finish, advance] {
+    @bag.piped == old @bag.piped or @bag.piped == 0
+  }
 
 pub fn Kitchen.new(seed: Int) -> Kitchen {
   var rng = random.new(seed)
@@ -80,10 +82,24 @@ pub fn Kitchen.new(seed: Int) -> Kitchen {
 fn Design.begin_piping(self) -> Piping { Piping(Plan(@strokes, @nozzle.width, @start)) }
 
 pub fn Kitchen.step(edit self) {
-  @piping.step(edit @bag, @ticks_per_step())
+  @advance(@ticks_per_step())
+  if @is_touring and @piping.is_over() and @piping.age >= admiring_steps { @bake(@recipe.next()) }
+}
+
+// This takes the same steps as waiting would, and so gives the same line and colors, but each may
+// squeeze out a whole bead.
+pub fn Kitchen.finish(edit self) {
+  while not @piping.is_over() and not @has_run_out() { @advance(@piping.length()) }
+}
+
+fn Kitchen.advance(edit self, ticks: Size) {
+  @piping.step(edit @bag, ticks)
   @matching.catch_up(@design.painting, @piping.bead)
   if @tops_up and @piping.stage == :piping { @top_up() }
-  if @is_touring and @piping.is_over() and @piping.age >= admiring_steps { @bake(@recipe.next()) }
+}
+
+fn Kitchen.has_run_out(self) -> Bool {
+  @piping.stage == :piping and @bag.is_empty() and not @tops_up
 }
 
 fn Kitchen.ticks_per_step(self) -> Size { @speed * ticks_per_cm / steps_per_second }

@@ -46,6 +46,12 @@ h2 { font-size: 1rem; }
 .buttons { display: grid; grid-template-columns: repeat(3, minmax(0, 1fr)); gap: 0.3rem; }
 .buttons button { padding-inline: 0; }
 .spread { display: flex; align-items: center; justify-content: space-between; }
+
+/* These three have to share one line, even beside a scroll bar. */
+.piping { gap: 0.3rem; white-space: nowrap; }
+.piping label { margin-inline-end: auto; }
+.piping button { padding-inline: 0.25rem; }
+
 .slider { display: flex; align-items: center; gap: 0.6rem; }
 .slider input { flex: 1; min-width: 0; }
 .slider span { width: 3.6rem; white-space: nowrap; text-align: end; font-variant-numeric: tabular-nums; }

@@ -185,8 +185,11 @@ view NozzleControls() {
       />
       <span>"{state.world.speed} cm/s"</span>
     </label>
-    <div class="spread">
+    <div class="spread piping">
       <Switch label="Star tip" is_on={state.options.is_ridged} on.flip={state.set_ridged(value)}/>
+      <button class="small ghost" disabled={state.world.piping.is_over()} on.click={state.finish()}>
+        <Icon name={icons.fast_forward}/>"Finish now"
+      </button>
       <button class="small ghost" on.click={state.start_over()}>
         <Icon name={icons.rotate_ccw}/>"Pipe again"
       </button>

@@ -53,6 +53,7 @@ pub fn take_matching_bag() { @world.take_matching_bag() }
 pub fn set_topping_up(is_on: Bool) { @world.tops_up = is_on }
 pub fn fit(size: Nozzle) { @world.fit(size) }
 pub fn set_speed(speed: Size) { @world.speed = speed }
+pub fn finish() { @world.finish() }
 pub fn start_over() { @world.start_over() }
 pub fn set_close_up(is_on: Bool) { @is_close_up = is_on }
 pub fn set_ridged(is_on: Bool) { @options.is_ridged = is_on }

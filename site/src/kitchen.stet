@@ -89,7 +89,34 @@ pub fn Kitchen.step(edit self) {
 // This takes the same steps as waiting would, and so gives the same line and colors, but each may
 // squeeze out a whole bead.
 pub fn Kitchen.finish(edit self) {
-  while not @piping.is_over() and not @has_run_out() { @advance(@piping.length()) }
+  // It only stops short when the icing runs out, and the admiring is counted from now.
+  claim @piping.is_over() or @piping.stage == :piping and @bag.is_empty() and not @tops_up
+  claim if old @piping.is_over() {
+    identical(self, old self)
+  } else if @piping.is_over() {
+    @piping.age == 0
+  }
+
+  // No color is added unasked, and none that would be left over for the next cookie.
+  claim if not @tops_up { @bag.loaded == old @bag.loaded }
+  claim total(@bag.loaded) <= max(total(old @bag.loaded), @piping.length())
+
+  // The cookie, its paint and marks, Undo, the speed and the switches are left as they were.
+  claim identical(@piping.plan.reach, old @piping.plan.reach)
+  claim identical(self, Kitchen {
+    ..old self,
+    piping: @piping,
+    bag: @bag,
+    matching: @matching,
+    palette: @palette,
+    rng: @rng,
+  })
+
+  while not @piping.is_over() and not @has_run_out() {
+    invariant total(@bag.loaded) <= max(total(old @bag.loaded), @piping.length())
+
+    @advance(@piping.length())
+  }
 }
 
 fn Kitchen.advance(edit self, ticks: Size) {
@@ -111,6 +138,8 @@ pub fn Kitchen.piped_after(self, steps: Int) -> Int {
 
 // Loads the palette's flavors in turn, but no more than the bead needs.
 fn Kitchen.top_up(edit self) {
+  claim total(@bag.loaded) <= max(total(old @bag.loaded), @piping.length())
+
   var needed = @piping.length() - @bag.loaded.sum(batch => batch.length)
   while needed > 0 and @bag.loaded.size - @bag.finished < batches_in_hand {
     flavor = @palette.remove(0)

@@ -1,10 +1,13 @@
+import math { tau }
+import shading { direction }
 import ./caption
 import ./listing
 import ./matching { await_bead, left_of, with_cherry_wings, with_striped_slate }
-import ./plan/dough { disk, patch, rope }
+import ./plan/dough { Effect, disk, patch, rope }
 import ./plan/field
 import ./plan/plan { ending_in }
 import ./rules/bag { Stripe }
+import ./sketch { Sketch }
 
 const center = vec2(150, 115)
 
@@ -203,6 +206,76 @@ test "no change of cookie, start or nozzle loses icing, even partway through a b
   // The old bead is gone, and the new plan is for the cookie as it is now.
   Design { strokes, start, nozzle: size, .. } = kitchen.design
   expect kitchen.piping == Piping(Plan(strokes, size.width, start))
+}
+
+// ## Which piece is filled
+
+fn drag(edit kitchen: Kitchen, effect: Effect, places: [Vec2]) {
+  var line = Sketch(effect, places[0])
+  for place in places { line.extend(place) }
+  kitchen.draw(line.stroke() else panic("that's a tap"))
+}
+
+// Goes round an oval so many times, from its right-hand end.
+fn oval(middle: Vec2, size: Vec2, turns: F32) -> List<Vec2> {
+  steps = (turns * 200).round().to_int_clamped()
+  List.filled_by(steps + 1, i => middle + direction(F32(i) * tau / 200) * size / 2)
+}
+
+fn expect_bead_of(edit kitchen: Kitchen, meters: F64, lobes: Int) {
+  kitchen.finish()
+  expect (F64(kitchen.piping.length()) / 100_000.0 - meters).abs() <= 0.05
+  expect kitchen.piping.plan.reach.marks.size == lobes
+}
+
+fn is_filled(kitchen: Kitchen, place: Vec2) -> Bool { kitchen.piping.plan.reach.room.at(place) > 0 }
+
+test "a ready-made cookie forgets the tap, and Undo brings it back" {
+  set_time_limit(120s)
+  var kitchen = Kitchen(1)
+  kitchen.start_at(vec2(250, 110))
+  kitchen.bake(:lollipops)
+  expect_bead_of(edit kitchen, 3.56, 2)
+  expect is_filled(kitchen, center + vec2(20, 0))
+
+  kitchen.undo()
+  kitchen.finish()
+  expect (kitchen.piping.nozzle_at(0) - vec2(250, 110)).length() < 3
+
+  kitchen.bake(:heart)
+  expect_bead_of(edit kitchen, 5.88, 0)
+  expect (kitchen.piping.nozzle_at(0) - vec2(150, 200)).length() < 4
+}
+
+test "a crumb only takes the bead from a big cookie once it's tapped" {
+  set_time_limit(120s)
+  var kitchen = Kitchen(1)
+  (middle, crumb) = (vec2(150, 90), vec2(103, 200))
+  kitchen.clear()
+  drag(edit kitchen, :add, oval(middle, vec2(140, 140), 1))
+  drag(edit kitchen, :add, [vec2(100, 200), vec2(106, 200)])
+  expect_bead_of(edit kitchen, 3.40, 1)
+  expect is_filled(kitchen, middle) and is_marked(kitchen, crumb)
+
+  kitchen.start_at(crumb)
+  expect is_filled(kitchen, crumb) and is_marked(kitchen, middle)
+  kitchen.fit(:fine)
+  expect is_filled(kitchen, crumb) and is_marked(kitchen, middle)
+}
+
+test "a wedge that was tapped near its tip is still filled with a broader nozzle" {
+  set_time_limit(120s)
+  var kitchen = Kitchen(1)
+  kitchen.bake(:heart)
+  for x in [F32(110), 190] { drag(edit kitchen, :cut, [vec2(150, 100), vec2(x, 230)]) }
+  kitchen.start_at(vec2(100, 100))
+  kitchen.start_at(vec2(150, 118))
+
+  // The wedge's own tip is a lobe, as well as the rest of the heart.
+  expect_bead_of(edit kitchen, 0.46, 2)
+  kitchen.fit(:broad)
+  expect is_filled(kitchen, vec2(150, 180)) and is_marked(kitchen, vec2(100, 100))
+  expect_bead_of(edit kitchen, 0.31, 2)
 }
 
 // ## Finishing at once

@@ -1,3 +1,4 @@
+import ./kitchen { Kitchen }
 import ./nozzle { Nozzle }
 import ./plan/plan { Plan, fault }
 import ./plan/survey { Survey }
@@ -28,4 +29,33 @@ test "a tap on the gingerbread man's cheek gets a bead" {
   var rng = random.new(1)
   tap = each(vec2(174, 55), vec2(169, 56))
   expect fault(Recipe.gingerbread.strokes(edit rng), Nozzle.broad.width, tap) is none
+}
+
+test "untapped, each fixed recipe has its own count of lobes for each nozzle" {
+  set_time_limit(120s)
+  (recipe, counts) = each(
+    (Recipe.butterfly, [2, 2, 2]),
+    (Recipe.gingerbread, [0, 0, 0]),
+    (Recipe.lollipops, [1, 2, 3]),
+    (Recipe.octopus, [0, 0, 0]),
+    (Recipe.heart, [0, 0, 0]),
+    (Recipe.oak_leaf, [1, 1, 1]),
+    (Recipe.snowflake, [0, 0, 0]),
+  )
+
+  var kitchen = Kitchen(1)
+  kitchen.bake(recipe)
+  for i, size in Nozzle.all {
+    kitchen.fit(size)
+    expect kitchen.piping.plan.reach.marks.size == counts[i]
+  }
+}
+
+test "untapped, the butterfly, the gingerbread man and the heart have beads of known lengths" {
+  set_time_limit(120s)
+  (recipe, cm) = each((Recipe.butterfly, 658), (Recipe.gingerbread, 403), (Recipe.heart, 588))
+  var kitchen = Kitchen(1)
+  kitchen.bake(recipe)
+  kitchen.finish()
+  expect (kitchen.piping.length() + 500) / 1000 == cm
 }

@@ -5,7 +5,7 @@ import ./listing
 import ./matching { await_bead, left_of, with_cherry_wings, with_striped_slate }
 import ./plan/dough { Effect, disk, patch, rope }
 import ./plan/field
-import ./plan/plan { ending_in }
+import ./plan/plan { anywhere, ending_in, scribbles }
 import ./rules/bag { Stripe }
 import ./sketch { Sketch }
 
@@ -276,6 +276,94 @@ test "a wedge that was tapped near its tip is still filled with a broader nozzle
   kitchen.fit(:broad)
   expect is_filled(kitchen, vec2(150, 180)) and is_marked(kitchen, vec2(100, 100))
   expect_bead_of(edit kitchen, 0.31, 2)
+}
+
+// Each is left with a tap from the cookie before it.
+fn with_scribbles(edit rng: random.Rng) -> Kitchen {
+  var kitchen = Kitchen(1)
+  kitchen.start_at(anywhere(edit rng))
+  kitchen.clear()
+  (size, strokes) = (Nozzle.all[rng.below(3)], scribbles(edit rng))
+  kitchen.shape_by_hand(Design { ..kitchen.design, strokes, nozzle: size })
+  kitchen
+}
+
+fn filled_area(kitchen: Kitchen) -> Int {
+  kitchen.piping.plan.reach.room.values.count(room => room > 0)
+}
+
+test "until a cookie is tapped, no tap on it would fill a larger piece" {
+  set_time_limit(240s)
+  var rng = random.new(each(0..16))
+  kitchen = with_scribbles(edit rng)
+  for sign in kitchen.piping.plan.reach.marks {
+    var tapped = copy kitchen
+    tapped.start_at(sign)
+    expect filled_area(tapped) <= filled_area(kitchen)
+  }
+
+  expect kitchen.piping.plan.start == vec2(150, 200)
+}
+
+// Half of the strokes go by the tap, where they're likeliest to lead the bead astray.
+fn change_anyhow(edit kitchen: Kitchen, edit rng: random.Rng, tap: Vec2) {
+  place = if rng.chance(0.5) { tap } else { anywhere(edit rng) }
+  aside = direction(F32(rng.float()) * 7) * F32(rng.below(60))
+  match rng.below(5) {
+    0 => kitchen.fit(Nozzle.all[rng.below(3)])
+    1 => kitchen.draw(disk(place, F32(rng.between(5, 25))).cutting())
+    2 => kitchen.draw(rope([place - aside, place + aside], 3.5, 3.5).cutting())
+    3 => kitchen.draw(rope([place, place + aside], 9, 9))
+    else => kitchen.draw(disk(place, F32(rng.between(4, 9))))
+  }
+}
+
+test "after a tap, no change moves the bead out of a piece that still has room" {
+  set_time_limit(240s)
+  var rng = random.new(each(0..24)), kitchen = with_scribbles(edit rng)
+  tap = field.center_of(rng.choice(roomy_cells(kitchen.piping.plan)) else return)
+  kitchen.start_at(tap)
+  var is_uncut = true
+  for _ in 0..6 {
+    before = copy kitchen.piping.plan
+    change_anyhow(edit kitchen, edit rng, tap)
+    after = copy kitchen.piping.plan
+    is_uncut = is_uncut and after.depths.at(tap) >= before.depths.at(tap)
+
+    // These are the places that the coin could slide to before, and where it still fits.
+    kept = roomy_cells(after).filter(cell => before.reach.room.values[cell] > before.width + 0.1)
+    if is_uncut and after.depths.at(tap) > after.width {
+      expect is_filled(kitchen, tap)
+    } else if kept.is_empty() {
+      return
+    } else {
+      expect kept.any(cell => after.reach.room.values[cell] > after.width - 0.1)
+    }
+  }
+}
+
+test "Undo and piping again each fill the piece that was filled before" {
+  set_time_limit(240s)
+  var rng = random.new(each(0..4)), kitchen = with_scribbles(edit rng), plans = List<Plan>()
+  tap = rng.choice(kitchen.piping.plan.reach.marks) else anywhere(edit rng)
+  kitchen.start_at(tap)
+  for i in 0..5 {
+    plans.push(kitchen.piping.plan)
+    kitchen.start_over()
+    expect kitchen.piping.plan == plans[i]
+    if i == 4 { kitchen.clear() } else { change_anyhow(edit kitchen, edit rng, tap) }
+  }
+
+  for earlier in reverse plans {
+    kitchen.undo()
+    expect kitchen.piping.plan == earlier
+  }
+}
+
+fn roomy_cells(layout: Plan) -> List<Int> {
+  List
+    .filled_by(field.cell_count, cell => cell)
+    .filter(cell => layout.depths.values[cell] > layout.width)
 }
 
 // ## Finishing at once

@@ -7,7 +7,7 @@ import ./nearby { Nearby }
 import ./survey { Survey }
 
 // Strokes of every kind, thrown down anyhow, which leave slivers, specks, cusps and tight necks.
-fn scribbles(edit rng: random.Rng) -> List<Stroke> {
+pub fn scribbles(edit rng: random.Rng) -> List<Stroke> {
   var strokes = List<Stroke>()
   for i in 0..rng.between(2, 16) {
     center = anywhere(edit rng)

@@ -8,6 +8,7 @@ import ./nozzle { Nozzle }
 import ./paint { Coat }
 import ./piping { Piping, steps_per_second }
 import ./plan/dough { Stroke }
+import ./plan/piece { Anchor }
 import ./plan/plan { Plan }
 import ./recipes { Recipe }
 import ./rules/bag { Bag, Batch, Flavor, total }
@@ -18,12 +19,15 @@ pub const ticks_per_cm = 10 * ticks_per_mm
 // Topping up keeps only this many batches waiting, so one that's loaded by hand soon comes out.
 const batches_in_hand = 3
 const admiring_steps = 8 * steps_per_second
+const untapped_start = vec2(150, 200)
 
-// Later coats of the `painting` cover earlier ones. The steps of Undo share them.
+// A tap sets the `start` and the `anchor`. Later coats of the `painting` cover earlier ones, and
+// the steps of Undo share them.
 pub data Design {
   strokes: List<Stroke>,
-  start: Vec2,
   nozzle: Nozzle,
+  start: Vec2 = untapped_start,
+  anchor: Anchor? = none,
   painting: List<Frozen<Coat>> = [],
 }
 
@@ -74,12 +78,12 @@ pub type Kitchen {
 pub fn Kitchen.new(seed: Int) -> Kitchen {
   var rng = random.new(seed)
   recipe = Recipe.butterfly
-  design = Design { strokes: recipe.strokes(edit rng), start: vec2(150, 200), nozzle: :medium }
+  design = Design { strokes: recipe.strokes(edit rng), nozzle: :medium }
   palette = recipe.palette(edit rng)
-  Kitchen { piping: design.begin_piping(), design, recipe, palette, rng }
+  Kitchen { piping: Piping(design.plan()), design, recipe, palette, rng }
 }
 
-fn Design.begin_piping(self) -> Piping { Piping(Plan(@strokes, @nozzle.width, @start)) }
+fn Design.plan(self) -> Plan { Plan(@strokes, @nozzle.width, @start, anchor: @anchor) }
 
 pub fn Kitchen.step(edit self) {
   @advance(@ticks_per_step())
@@ -181,11 +185,11 @@ pub fn Kitchen.take_matching_bag(edit self) {
   for batch in batches { @bag.load(batch) }
 }
 
-pub fn Kitchen.start_over(edit self) { @start_on(@design) }
+pub fn Kitchen.start_over(edit self) { @start_on(@design, @design.plan()) }
 
-fn Kitchen.start_on(edit self, take design: Design) {
+fn Kitchen.start_on(edit self, take design: Design, take layout: Plan) {
   @design = design
-  @piping = @design.begin_piping()
+  @piping = Piping(layout)
   @matching = Matching()
   @bag.begin_bead()
   @cookie_number += 1
@@ -194,32 +198,36 @@ fn Kitchen.start_on(edit self, take design: Design) {
 pub fn Kitchen.bake(edit self, recipe: Recipe) {
   (@recipe, @palette) = (recipe, recipe.palette(edit @rng))
   strokes = recipe.strokes(edit @rng)
-  @change_to(Design { ..@design, strokes, painting: [] })
+  @change_to(Design { strokes, nozzle: @design.nozzle })
 }
 
-pub fn Kitchen.fit(edit self, size: Nozzle) { @change_to(Design { ..@design, nozzle: size }) }
+pub fn Kitchen.fit(edit self, size: Nozzle) { @reshape(Design { ..@design, nozzle: size }) }
 
 pub fn Kitchen.start_at(edit self, tap: Vec2) {
-  @change_to(Design { ..@design, start: @piping.plan.start_for(tap) })
+  @change_to(Design { ..@design, start: tap, anchor: @piping.plan.anchor_for(tap) })
 }
 
+// Drawing and clearing end the tour, which would otherwise sweep the person's own cookie away.
 pub fn Kitchen.draw(edit self, stroke: Stroke) {
-  @shape_by_hand(Design { ..@design, strokes: @design.strokes + [stroke] })
+  @is_touring = false
+  @reshape(Design { ..@design, strokes: @design.strokes + [stroke] })
 }
 
 pub fn Kitchen.clear(edit self) {
-  @shape_by_hand(Design { ..@design, strokes: [], painting: [] })
+  @is_touring = false
+  @change_to(Design { strokes: [], nozzle: @design.nozzle })
 }
 
-// This ends the tour, which would otherwise sweep the person's own cookie away.
-fn Kitchen.shape_by_hand(edit self, take design: Design) {
-  @is_touring = false
-  @change_to(design)
+// The anchor moves with the tapped piece.
+fn Kitchen.reshape(edit self, take design: Design) {
+  layout = @piping.plan.reshaped(design.strokes, design.nozzle.width)
+  @history.record(@design)
+  @start_on(Design { ..design, anchor: layout.anchor }, layout)
 }
 
 fn Kitchen.change_to(edit self, take design: Design) {
   @history.record(@design)
-  @start_on(design)
+  @start_on(design, design.plan())
 }
 
 // This ends the tour too, but the piping carries on.
@@ -246,7 +254,7 @@ pub fn Kitchen.undo(edit self) {
 
   var earlier = copy @design
   if not @history.undo(edit earlier) { return }
-  if earlier.painting.size >= @design.painting.size { return @start_on(earlier) }
+  if earlier.painting.size >= @design.painting.size { return @start_on(earlier, earlier.plan()) }
   @design.painting = earlier.painting
   @painting_number += 1
   @matching.catch_up(@design.painting, @piping.bead)

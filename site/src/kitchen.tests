@@ -156,7 +156,7 @@ test "the tour goes on however a cookie ends, but never from one that's still be
   var kitchen = piping_along([vec2(90, 90), vec2(110, 90), vec2(100, 85), vec2(90, 110)])
   stage = each(piping.Stage.refused, :no_room, :finished, :piping)
   if stage == :no_room {
-    kitchen.shape_by_hand(Design { ..kitchen.design, strokes: [disk(center, 3)] })
+    kitchen.change_to(Design { ..kitchen.design, strokes: [disk(center, 3)] })
   }
 
   if stage == :finished { kitchen.start_over() }
@@ -204,8 +204,8 @@ test "no change of cookie, start or nozzle loses icing, even partway through a b
   expect kitchen.bag.piped == 0 and kitchen.cookie_number != number
 
   // The old bead is gone, and the new plan is for the cookie as it is now.
-  Design { strokes, start, nozzle: size, .. } = kitchen.design
-  expect kitchen.piping == Piping(Plan(strokes, size.width, start))
+  Design { strokes, start, anchor, nozzle: size, .. } = kitchen.design
+  expect kitchen.piping == Piping(Plan(strokes, size.width, start, anchor: anchor))
 }
 
 // ## Which piece is filled
@@ -278,13 +278,85 @@ test "a wedge that was tapped near its tip is still filled with a broader nozzle
   expect_bead_of(edit kitchen, 0.31, 2)
 }
 
+test "the largest piece is the one with most dough, though the coin has less play in it" {
+  var kitchen = with_small_cookie()
+  kitchen.draw(rope([vec2(90, 30), vec2(230, 30)], 5, 5))
+  expect is_filled(kitchen, vec2(150, 30)) and is_marked(kitchen, center)
+}
+
+test "of equal pieces, the one nearest the usual start is filled, and then the first from the left" {
+  var kitchen = Kitchen(1)
+  kitchen.clear()
+  middles: List<Vec2> = [vec2(150, 40), vec2(100, 150), vec2(200, 150)]
+  for middle in each(middles, middles.reversed()) { kitchen.draw(disk(middle, 20)) }
+  expect middles.map(middle => is_filled(kitchen, middle)) == [false, true, false]
+}
+
+const large_middle = vec2(50, 60)
+
+fn with_two_cookies() -> Kitchen {
+  var kitchen = with_small_cookie()
+  kitchen.draw(disk(large_middle, 40))
+  kitchen
+}
+
+test "a tapped piece that's split keeps the part by the tap, or else a part that has room" {
+  var kitchen = with_two_cookies()
+  (cut_x, keeps_left) = each((F32(146), true), (F32(138), false))
+  kitchen.start_at(vec2(132, 115))
+  kitchen.draw(rope([vec2(cut_x, 90), vec2(cut_x, 140)], 3.5, 3.5).cutting())
+  expect is_filled(kitchen, vec2(133, 115)) == keeps_left
+  expect is_filled(kitchen, vec2(160, 115)) != keeps_left
+}
+
+test "a tapped head is filled again once a nozzle has room in it, whichever came between" {
+  set_time_limit(120s)
+  var kitchen = with_two_cookies()
+  head = center + vec2(50, 0)
+  kitchen.draw(rope([center, head], 4, 4))
+  kitchen.draw(disk(head, 6))
+  kitchen.start_at(head)
+  for size in each<List<Nozzle>>([:fine], [:broad], [:fine, :broad]) { kitchen.fit(size) }
+  kitchen.fit(:medium)
+  expect is_filled(kitchen, head) and is_marked(kitchen, center)
+}
+
+test "while a tapped crumb has no room, the largest piece is filled, and not the nearest" {
+  set_time_limit(120s)
+  var kitchen = with_two_cookies()
+  crumb = center + vec2(35, 0)
+  kitchen.draw(disk(crumb, 5.5))
+  if each(true, false) { kitchen.fit(:broad) }
+  kitchen.start_at(crumb + vec2(4, 0))
+  kitchen.fit(:broad)
+  expect is_filled(kitchen, large_middle) and is_marked(kitchen, crumb)
+
+  if each(true, false) { kitchen.fit(:medium) } else { kitchen.draw(disk(crumb + vec2(7, 0), 9)) }
+  expect is_filled(kitchen, crumb) and is_marked(kitchen, large_middle)
+}
+
+test "a tapped piece that's cut away isn't mistaken for dough that's drawn in its place" {
+  var kitchen = with_two_cookies()
+  kitchen.start_at(center)
+  kitchen.draw(disk(center, 25).cutting())
+  kitchen.draw(disk(center, 20))
+  expect is_filled(kitchen, large_middle) and is_marked(kitchen, center)
+}
+
+test "a tap on the slate chooses the nearest piece, which a crumb there doesn't take over" {
+  var kitchen = with_two_cookies()
+  kitchen.start_at(vec2(200, 115))
+  kitchen.draw(disk(vec2(200, 115), 9))
+  expect is_filled(kitchen, center) and is_marked(kitchen, vec2(200, 115))
+}
+
 // Each is left with a tap from the cookie before it.
 fn with_scribbles(edit rng: random.Rng) -> Kitchen {
   var kitchen = Kitchen(1)
   kitchen.start_at(anywhere(edit rng))
   kitchen.clear()
   (size, strokes) = (Nozzle.all[rng.below(3)], scribbles(edit rng))
-  kitchen.shape_by_hand(Design { ..kitchen.design, strokes, nozzle: size })
+  kitchen.change_to(Design { ..kitchen.design, strokes, nozzle: size })
   kitchen
 }
 

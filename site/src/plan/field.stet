@@ -32,6 +32,19 @@ pub fn cell_at(place: Vec2) -> Int {
   row * columns + place.x.floor().to_int_clamped(0, columns - 1)
 }
 
+pub fn nearest_cell(cells: [Int], place: Vec2) -> Int? {
+  cells.min_by(cell => (center_of(cell) - place).length_squared())
+}
+
+pub fn cells_where(is_wanted: fn(Int) -> Bool) -> List<Int> {
+  var cells = List<Int>()
+  for cell in 0..cell_count {
+    if is_wanted(cell) { cells.push(cell) }
+  }
+
+  cells
+}
+
 pub fn is_on_border(cell: Int) -> Bool {
   column = cell % columns
   cell < columns or cell >= cell_count - columns or column == 0 or column == columns - 1
@@ -73,4 +86,23 @@ pub fn flood(take seeds: List<Int>, is_open: fn(Int) -> Bool) -> List<Bool> {
   }
 
   is_reached
+}
+
+// Lists this cell and those that can be reached from it through open cells, fewest steps first.
+pub fn walk(first: Int, is_open: fn(Int) -> Bool) -> List<Int> {
+  var cells: List<Int> = [first], is_listed = List.filled(cell_count, false), done = 0
+  is_listed[first] = true
+  while done < cells.size {
+    cell = cells[done]
+    done += 1
+    if is_on_border(cell) { continue }
+    for offset in neighbor_offsets {
+      if not is_listed[cell + offset] and is_open(cell + offset) {
+        is_listed[cell + offset] = true
+        cells.push(cell + offset)
+      }
+    }
+  }
+
+  cells
 }

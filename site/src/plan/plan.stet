@@ -5,6 +5,7 @@ import ./bead { Bead, to_point }
 import ./curve
 import ./dough { Stroke }
 import ./field { Field }
+import ./piece { Anchor, Pieces }
 import ./reach { Reach, steps_per_width }
 import ./relax
 import ./rim
@@ -12,9 +13,11 @@ import ./splice { Joint }
 
 pub const easing_rounds = 40
 
+// The `anchor` says which piece is filled, and the bead begins as near the `start` as that allows.
 pub type Plan {
   pub readonly width: F32,
   pub readonly start: Vec2,
+  pub readonly anchor: Anchor?,
   pub readonly depths: Field,
   pub readonly reach: Reach,
   pub readonly rings: List<List<Vec2>>,
@@ -23,12 +26,22 @@ pub type Plan {
   pub readonly rounds: Int = 0,
 }
 
-pub fn Plan.new(strokes: [Stroke], width: F32, start: Vec2) -> Plan {
+pub fn Plan.new(strokes: [Stroke], width: F32, start: Vec2, anchor: Anchor? = none) -> Plan {
+  laid_out(rim.depths(strokes), width, start, anchor)
+}
+
+// The plan for the same cookie after one change of dough or nozzle, which keeps to a tapped piece.
+pub fn Plan.reshaped(self, strokes: [Stroke], width: F32) -> Plan {
   depths = rim.depths(strokes)
-  reachable = Reach(depths, width, start)
+  tapped = @anchor else return laid_out(depths, width, @start, none)
+  laid_out(depths, width, @start, Pieces(depths, width).follow(tapped, Pieces(@depths, @width)))
+}
+
+fn laid_out(take depths: Field, width: F32, start: Vec2, anchor: Anchor?) -> Plan {
+  reachable = Reach(depths, width, Pieces(depths, width).coin_place(anchor, start))
   rings = reachable.rings(width)
   splice.Spliced { line, joints } = splice.spliced(rings, width, start)
-  Plan { width, start, depths, reach: reachable, rings, joints, line }
+  Plan { width, start, anchor, depths, reach: reachable, rings, joints, line }
 }
 
 // The rounds are taken one at a time, so that they can be watched.
@@ -49,7 +62,9 @@ pub fn Plan.lobes(self) -> List<Int> {
   lobes
 }
 
-pub fn Plan.start_for(self, tap: Vec2) -> Vec2 { @reach.start_for(tap, @depths, @width) }
+pub fn Plan.anchor_for(self, tap: Vec2) -> Anchor? {
+  Pieces(@depths, @width).tapped(tap, @reach.stranded)
+}
 
 // Where the bead would begin, if the line were eased no more.
 pub fn Plan.first_place(self) -> Vec2 {

@@ -27,8 +27,10 @@ pub fn anywhere(edit rng: random.Rng) -> Vec2 {
   vec2(F32(rng.float()), F32(rng.float())) * field.board_size
 }
 
+// This fills the piece that's nearest the start, which the survey can find for itself.
 pub fn eased(strokes: [Stroke], width: F32, start: Vec2) -> Plan {
-  var plan = Plan(strokes, width, start)
+  depths = rim.depths(strokes)
+  var plan = laid_out(depths, width, start, Pieces(depths, width).nearest(start))
   for _ in 0..easing_rounds { plan.ease() }
   plan
 }

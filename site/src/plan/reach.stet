@@ -5,7 +5,7 @@ import shading { Vec2 }
 import ../rules/shape { columns }
 import ./contours
 import ./curve
-import ./field { Field, cell_count, center_of, flood }
+import ./field { Field, cells_where, center_of, flood, nearest_cell }
 
 // `room` is how far each cell is inside the part that the coin sweeps. `stranded` has the cells of
 // the lobes that it can't get to, and `marks` has a place in each of those lobes.
@@ -32,7 +32,7 @@ fn is_missed(depths: Field, room: Field, cell: Int) -> Bool {
 
 // The middle of a neck is a sharp ridge, which mostly runs between two cells. This extends the
 // slope on each side to where they meet, and gives that depth to the nearer cell.
-fn with_peaks(depths: Field) -> Field {
+pub fn with_peaks(depths: Field) -> Field {
   var peaks = depths
   for cell in cells_where(cell => depths.values[cell] > 0) {
     for offset in [1, columns] {
@@ -70,34 +70,6 @@ fn deepest_places(stranded: [Bool], depths: Field) -> List<Vec2> {
   }
 
   marks
-}
-
-// The start that a tap stands for. The coin is put down at the nearest place that has room for it,
-// which may be in another lobe. If so, this moves the start to such a place in the tapped one, or
-// failing that, in the same piece of dough.
-pub fn Reach.start_for(self, tap: Vec2, depths: Field, width: F32) -> Vec2 {
-  tapped = field.cell_at(tap)
-  if depths.values[tapped] <= 0 { return tap }
-  is_in_piece = flood([tapped], cell => depths.values[cell] > 0)
-  is_in_lobe = flood([tapped], cell => is_in_piece[cell] and @stranded[cell] == @stranded[tapped])
-  peaks = with_peaks(depths)
-  roomy = cells_where(cell => peaks.values[cell] > width)
-  choices = if roomy.any(cell => is_in_lobe[cell]) { is_in_lobe } else { is_in_piece }
-  meant = nearest_cell(roomy.filter(cell => choices[cell]), tap) else return tap
-  if nearest_cell(roomy, tap) == meant { tap } else { center_of(meant) }
-}
-
-fn nearest_cell(cells: [Int], place: Vec2) -> Int? {
-  cells.min_by(cell => (center_of(cell) - place).length_squared())
-}
-
-fn cells_where(is_wanted: fn(Int) -> Bool) -> List<Int> {
-  var cells = List<Int>()
-  for cell in 0..cell_count {
-    if is_wanted(cell) { cells.push(cell) }
-  }
-
-  cells
 }
 
 // While it's being planned, a line takes this many steps to go as far as the bead is wide.

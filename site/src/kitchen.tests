@@ -438,6 +438,33 @@ fn roomy_cells(layout: Plan) -> List<Int> {
     .filter(cell => layout.depths.values[cell] > layout.width)
 }
 
+// ## Loops
+
+test "an oval is solid however far past its start it's drawn" {
+  set_time_limit(120s)
+  (size, turns, meters) = if each(true, false) {
+    (vec2(200, 100), each(1.0, 1.3, 1.4, 1.5, 1.55, 2.0, 2.5), 3.41)
+  } else {
+    (vec2(240, 60), each(1.35, 1.5), 2.50)
+  }
+
+  var kitchen = Kitchen(1)
+  kitchen.clear()
+  drag(edit kitchen, :add, oval(center, size, F32(turns)))
+  expect is_filled(kitchen, center)
+  expect_bead_of(edit kitchen, meters, 0)
+}
+
+test "an oval that's painted one and a half times round paints its middle, and half a turn doesn't" {
+  turns = F32(each(0.5, 1.5))
+  var kitchen = with_small_cookie(), line = Sketch(:add, vec2(250, 115), paint: :sky)
+  for place in oval(center, vec2(200, 100), turns) { line.extend(place) }
+  kitchen.paint(Coat { stroke: line.stroke() else panic("that's a tap"), flavor: :sky })
+  await_bead(edit kitchen)
+  expect kitchen.matching.batches.map(batch => batch.flavor)
+    == [if turns > 1 { Flavor.sky } else { :vanilla }]
+}
+
 // ## Finishing at once
 
 fn piped_batches(kitchen: Kitchen) -> List<Batch> {

@@ -113,6 +113,22 @@ pub fn Stroke.encloses(self, place: Vec2) -> Bool {
   winding != 0
 }
 
+// About how many square millimeters its outline winds round, on the slate or off it.
+pub fn Stroke.enclosed_area(self) -> F32 {
+  heights = @places.map(place => place.y.round().to_int_clamped())
+  var area: F32 = 0
+  for row in (heights.min() else 0)..(heights.max() else 0) {
+    var crossings = List<(F32, Int)>(), winding = 0, left: F32 = 0
+    @visit_crossings(F32(row) + 0.5, (x, turn) => crossings.push((x, turn)))
+    for (right, turn) in crossings.sorted() {
+      if winding != 0 { area += right - left }
+      (winding, left) = (winding + turn, right)
+    }
+  }
+
+  area
+}
+
 // Visits each place where the outline crosses a level line, with 1 if it's going down, or else -1.
 fn Stroke.visit_crossings(self, y: F32, visit: fn(F32, Int)) {
   for i, from in @places {

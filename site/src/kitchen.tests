@@ -465,6 +465,30 @@ test "an oval that's painted one and a half times round paints its middle, and h
     == [if turns > 1 { Flavor.sky } else { :vanilla }]
 }
 
+// ## Bare patches
+
+test "the middle of a cracker with nine holes is iced" {
+  set_time_limit(120s)
+  var kitchen = Kitchen(1)
+  kitchen.clear()
+  kitchen.fit(:broad)
+  corners = [vec2(80, 45), vec2(220, 45), vec2(220, 185), vec2(80, 185)]
+  square =
+    List.filled_by(281, i => corners[i / 70 % 4].mix(corners[(i / 70 + 1) % 4], F32(i % 70) / 70))
+  drag(edit kitchen, :add, square)
+  for i in 0..9 {
+    hole = vec2(F32(120 + 42 * (i % 3)), F32(85 + 42 * (i / 3)))
+    drag(edit kitchen, :cut, [hole, hole + vec2(0, 5)])
+  }
+
+  kitchen.start_at(vec2(148, 104))
+  expect_bead_of(edit kitchen, 2.46, 0)
+  spot = vec2(139.5, 110.5)
+  expect (kitchen.piping.bead else panic("no bead")).knots.any(knot => {
+    (knot.place - spot).length() < min(6.5 + knot.radius, 9.75)
+  })
+}
+
 // ## Finishing at once
 
 fn piped_batches(kitchen: Kitchen) -> List<Batch> {

@@ -142,6 +142,30 @@ test "a pocket between rows of holes isn't left bare without a mark" {
   expect fault_in_pegboard(2949) is none
 }
 
+// Sixteen round or square holes, with the start among the middle four. The ring there is often so
+// small that it's nearly all gates, and every pass then bends away from one spot.
+fn fault_in_cracker(seed: Int) -> Text? {
+  var rng = random.new(seed)
+  (width, center) = (Nozzle.all[seed % 3].width, field.board_size / 2)
+  radius = 2 + F32(rng.float()) * 3
+  pitch = 2 * radius + (3.5 + F32(rng.float()) * 2.5) * width
+  along = direction(F32(rng.float()) * 7)
+  corners = [vec2(-1, -1), vec2(1, -1), vec2(1, 1), vec2(-1, 1)]
+  holes = List.filled_by(16, i => {
+    middle = center + (vec2(F32(i % 4), F32(i / 4)) - 1.5).rotate(along) * pitch
+    square = corners.map(corner => middle + corner.rotate(along) * (radius - 1))
+    (if seed % 2 == 0 { disk(middle, radius) } else { patch(square, 1) }).cutting()
+  })
+
+  start = center + direction(F32(rng.float()) * 7) * (F32(rng.float()) * 2 * width)
+  fault([disk(center, 2 * pitch)] + holes, width, start)
+}
+
+test "no spot is left bare between holes that are several passes apart" {
+  set_time_limit(120s)
+  expect fault_in_cracker(each(0..30)) is none
+}
+
 test "the rings in each end of a dumbbell make a lobe of their own" {
   (left, right) = (vec2(80, 100), vec2(200, 101))
   strokes = [disk(left, 17), disk(right, 17), rope([left, right], 6, 6)]

@@ -2,6 +2,7 @@
 import shading { Vec2 }
 import ../rules/route { Route }
 import ./bead { Bead, to_point }
+import ./clearing
 import ./curve
 import ./dough { Stroke }
 import ./field { Field }
@@ -12,6 +13,9 @@ import ./rim
 import ./splice { Joint }
 
 pub const easing_rounds = 40
+
+// Most of the gaps that splicing leaves have closed by themselves before this round.
+const first_narrowing_round = 20
 
 // The `anchor` says which piece is filled, and the bead begins as near the `start` as that allows.
 pub type Plan {
@@ -46,7 +50,11 @@ fn laid_out(take depths: Field, width: F32, start: Vec2, anchor: Anchor?) -> Pla
 
 // The rounds are taken one at a time, so that they can be watched.
 pub fn Plan.ease(edit self) {
-  if not @line.is_empty() { @line = relax.relaxed(@line, @reach.room, @width) }
+  if not @line.is_empty() {
+    if @rounds >= first_narrowing_round { @line = clearing.narrowed(@line, @reach.room, @width) }
+    @line = relax.relaxed(@line, @reach.room, @width)
+  }
+
   @rounds += 1
 }
 

@@ -489,6 +489,21 @@ test "the middle of a cracker with nine holes is iced" {
   })
 }
 
+// ## Slivers
+
+test "one thin strip between two cuts is one lobe" {
+  set_time_limit(120s)
+  var kitchen = Kitchen(1)
+  kitchen.bake(:heart)
+  for lower in [0, F32(each(8.0, 8.3, 10.0))] {
+    drag(edit kitchen, :cut, [vec2(100, 100 + lower), vec2(200, 140 + lower)])
+  }
+
+  kitchen.finish()
+  expect kitchen.piping.plan.reach.marks.size == 1
+  expect caption.of(kitchen).ends_with("m long. 1 lobe is out of reach.")
+}
+
 // ## Finishing at once
 
 fn piped_batches(kitchen: Kitchen) -> List<Batch> {

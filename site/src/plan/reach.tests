@@ -1,4 +1,5 @@
 import math { tau }
+import random
 import shading { direction, vec2 }
 import ../nozzle { Nozzle }
 import ./dough { Stroke, disk, patch, rope }
@@ -50,12 +51,15 @@ fn lies() -> List<Lie> {
 
 // Whether the coin gets from (-40, 0) to (40, 0).
 fn gets_across(strokes: [Stroke], width: F32, lie: Lie) -> Bool {
+  not reach_when_laid(strokes, width, lie).stranded[field.cell_at(lie.middle + lie.along * 40)]
+}
+
+fn reach_when_laid(strokes: [Stroke], width: F32, lie: Lie) -> Reach {
   laid = strokes.map(stroke => {
     Stroke { ..stroke, places: stroke.places.map(place => lie.middle + place.rotate(lie.along)) }
   })
 
-  reach = Reach(rim.depths(laid), width, lie.middle - lie.along * 40)
-  not reach.stranded[field.cell_at(lie.middle + lie.along * 40)]
+  Reach(rim.depths(laid), width, lie.middle - lie.along * 40)
 }
 
 fn long_neck(neck: F32) -> List<Stroke> {
@@ -165,6 +169,57 @@ test "any pocket that has room for the coin is marked, just if its necks are too
   set_time_limit(120s)
   (width, spare) = (each(Nozzle.all).width, F32(each(-2, -0.4, 0.4)))
   expect is_pocket_marked(width, 2 * width + spare, each(4..=6), F32(each(2, 3.5))) == (spare < 0)
+}
+
+fn any_lie(edit rng: random.Rng) -> Lie {
+  Lie {
+    middle: vec2(150, 115) + vec2(F32(rng.float()), F32(rng.float())),
+    along: direction(F32(rng.float()) * tau),
+  }
+}
+
+// A cookie with one strip of dough on it, which is straight, bent or wavy.
+fn with_strip(kind: Int, thickness: F32) -> List<Stroke> {
+  (cookie, ends) = (disk(vec2(0, 0), 75), [vec2(0, -50), vec2(0, 50)])
+  slit = rope(ends, 3.5, 3.5).cutting()
+  beside = ends.map(place => place + vec2(7 + thickness, 0))
+  match kind {
+    0 => [cookie, slit, rope(beside, 3.5, 3.5).cutting()]
+    1 => [
+      cookie,
+      disk(vec2(20, 0), 30).cutting(),
+      disk(vec2(20, 0), 12),
+      disk(vec2(20, 0), 12 - thickness).cutting(),
+    ]
+    2 => [
+      cookie,
+      disk(vec2(20, 0), 45).cutting(),
+      rope([vec2(0, -25), vec2(20, 0), vec2(0, 25)], thickness / 2, thickness / 2),
+    ]
+    else => {
+      wavy = List.filled_by(67, i => beside[0] + vec2(1 + (F32(i) * 0.4).sin(), F32(i) * 1.5))
+      [cookie, slit, rope(wavy, 3.5, 3.5).cutting()]
+    }
+  }
+}
+
+test "one unbroken strip gets one sign, or may get none if it's under a millimeter wide" {
+  set_time_limit(120s)
+  var rng = random.new(each(0..12))
+  thickness = F32(each(0.05, 0.2, 0.4, 0.7, 1.01))
+  lie = if rng.chance(0.3) { rng.choice(lies()) else panic("no lies") } else { any_lie(edit rng) }
+  signs = reach_when_laid(with_strip(each(0..4), thickness), 4.5, lie).marks.size
+  expect signs == 1 or signs == 0 and thickness < 1
+}
+
+test "two lobes keep a sign each, if they're 1.5 mm apart or two cuts only just meet between them" {
+  set_time_limit(120s)
+  var rng = random.new(each(0..20))
+  knobs = [F32(-1), 1].map(side => disk(vec2(20, side * 10.75), 10))
+  cuts = [F32(16.51), 23.49].map(x => rope([vec2(x, -8), vec2(x, 8)], 3.5, 3.5).cutting())
+  bar = rope([vec2(20, -20), vec2(20, 20)], 4, 4)
+  lobes = if each(true, false) { knobs } else { [bar] + cuts }
+  expect reach_when_laid([disk(vec2(-40, 0), 20)] + lobes, 4.5, any_lie(edit rng)).marks.size == 2
 }
 
 test "the corners of a square aren't lobes" {

@@ -16,7 +16,7 @@ pub fn Pieces.new(depths: Field, width: F32) -> Pieces {
   Pieces { depths, peaks: with_peaks(depths), width }
 }
 
-fn Pieces.is_dough(self, cell: Int) -> Bool { @depths.values[cell] > 0 }
+fn Pieces.is_dough(self, cell: Int) -> Bool { @depths.values[cell] >= 0 }
 fn Pieces.has_room(self, cell: Int) -> Bool { @peaks.values[cell] > @width }
 fn Pieces.roomy_cells(self) -> List<Int> { cells_where(cell => @has_room(cell)) }
 

@@ -118,6 +118,8 @@ test "two hairpins that face each other across a neck aren't pinched together" {
   expect fault_in_scribbles(355) is none
 }
 
+test "the sign for a speck is on the speck itself" { expect fault_in_scribbles(2574) is none }
+
 // A cookie with rows of holes, whose necks are all about as wide as two passes.
 fn fault_in_pegboard(seed: Int) -> Text? {
   var rng = random.new(seed)

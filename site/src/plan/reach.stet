@@ -19,15 +19,16 @@ pub fn Reach.new(depths: Field, width: F32, start: Vec2) -> Reach {
   for cell, depth in depths.values { room.values[cell] = min(room.values[cell] + width, depth) }
 
   // A coin doesn't get into the tip of a corner either. So a lobe has to lead well away from where
-  // it can go, or else have room for it.
-  missed = cells_where(cell => is_missed(depths, room, cell))
+  // it can go, or else have room for it. A sliver's cells join a lobe up, but have no place for a
+  // sign.
+  missed = cells_where(cell => depths.values[cell] > 0 and is_missed(depths, room, cell))
   lobe_cells = missed.filter(cell => room.values[cell] < -width or depths.values[cell] > width)
   stranded = flood(lobe_cells, cell => is_missed(depths, room, cell))
   Reach { room, stranded, marks: deepest_places(stranded, depths) }
 }
 
 fn is_missed(depths: Field, room: Field, cell: Int) -> Bool {
-  depths.values[cell] > 0 and room.values[cell] < -0.5
+  depths.values[cell] >= 0 and room.values[cell] < -0.5
 }
 
 // The middle of a neck is a sharp ridge, which mostly runs between two cells. This extends the

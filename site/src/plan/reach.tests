@@ -212,6 +212,11 @@ test "one unbroken strip gets one sign, or may get none if it's under a millimet
   expect signs == 1 or signs == 0 and thickness < 1
 }
 
+test "a strip doesn't come apart at a sharp bend" {
+  lie = Lie { middle: vec2(150.45279, 115.49327), along: vec2(0.34509075, -0.9385693) }
+  expect reach_when_laid(with_strip(2, 0.4), 4.5, lie).marks.size == 1
+}
+
 test "two lobes keep a sign each, if they're 1.5 mm apart or two cuts only just meet between them" {
   set_time_limit(120s)
   var rng = random.new(each(0..20))

@@ -2,33 +2,74 @@
 // grid, but it always lies along the rim of some stroke. So this probes beside each of those rims.
 import math { tau }
 import shading { Vec2, direction }
-import ../rules/shape { rows }
+import ../rules/shape { columns, rows }
 import ./contours
 import ./dough { Link, Stroke }
-import ./field { Field, cell_at, cell_count, square_reach }
+import ./field { Field, cell_at, cell_count, cells_where, flood, square_reach }
 
-// Probes are this far apart along a rim, and this far to the bare side of it.
+// Probes are this far apart along a rim, and this far to the bare side of it or the other.
 const spacing = 0.1
 const standoff: F32 = 0.002
 
-// How far each cell is inside the dough. It's negative on the slate.
+// How far each cell is inside the dough. It's negative on the slate, and 0 if a sliver of dough
+// passes through the cell and misses its center.
 pub fn depths(strokes: [Stroke]) -> Field {
-  rough = dough.rolled_out(strokes)
-  to_bare = contours.distances_from(bare_places(strokes, rough), F32(rows))
+  var rough = dough.rolled_out(strokes)
+  probes = probed(strokes, rough)
+  bare = probes.flat_map(group => {
+    group.filter(probe => probe.is_bare and not probe.is_inner).map(probe => probe.place)
+  })
+
+  slivers = sliver_cells(rough, probes)
+  for cell in slivers { rough.values[cell] = standoff }
+  to_bare = contours.distances_from(bare, F32(rows))
   var result = contours.distances(rough, 0, F32(rows))
   for cell, distance in to_bare.values { result.values[cell] = min(result.values[cell], distance) }
+  for cell in slivers { result.values[cell] = 0 }
   result
 }
 
-type Probe { place: Vec2, is_bare: Bool = true }
+// A thin strip only meets a cell's center here and there, and would fall apart into specks. These
+// are the cells that it passes through in between.
+fn sliver_cells(rough: Field, probes: [List<Probe>]) -> List<Int> {
+  is_joined = flood(
+    cells_where(cell => rough.values[cell] > 0),
+    cell => probes[cell].any(probe => probe.is_inner and not probe.is_bare),
+  )
+
+  cells_where(cell => is_joined[cell] and rough.values[cell] <= 0)
+}
+
+// Whether the cell's center is bare, and the field has a sharp ridge by it. Beside broad dough it
+// has a plain slope, and a probe there could join that to another lobe across a narrow gap.
+fn may_hide_sliver(rough: Field, cell: Int) -> Bool {
+  here = rough.values[cell]
+  if here > 0 { return false }
+
+  // These are a little more than a drawn line's rounded corner gives, across and on the diagonal.
+  for (step, least_bend) in [(1, 0.6), (columns, 0.6), (columns - 1, 1.2), (columns + 1, 1.2)] {
+    bend = 2 * here - rough.values[cell - step] - rough.values[cell + step]
+    if F64(bend) > least_bend { return true }
+  }
+
+  false
+}
+
+// An inner probe is on the side of its rim where the stroke leaves dough.
+type Probe { place: Vec2, is_inner: Bool, is_bare: Bool = true }
 
 // Each probe is kept with its square, and the strokes are then pressed onto it in turn.
-fn bare_places(strokes: [Stroke], rough: Field) -> List<Vec2> {
+fn probed(strokes: [Stroke], rough: Field) -> List<List<Probe>> {
   var probes = List.filled(cell_count, List<Probe>())
   for stroke in strokes {
-    visit_rim(stroke, place => {
+    offset = if stroke.effect == :add { standoff } else { -standoff }
+    visit_rim(stroke, offset, (place, outward) => {
       cell = cell_at(place)
-      if rough.values[cell].abs() < square_reach { probes[cell].push(Probe { place }) }
+      if rough.values[cell].abs() >= square_reach { return }
+      probes[cell].push(Probe { place, is_inner: false })
+      if may_hide_sliver(rough, cell) {
+        probes[cell].push(Probe { place: place - outward * (2 * offset), is_inner: true })
+      }
     })
   }
 
@@ -46,12 +87,12 @@ fn bare_places(strokes: [Stroke], rough: Field) -> List<Vec2> {
     stroke.visit_enclosed(cell => for edit probe in probes[cell] { probe.is_bare = is_cut })
   }
 
-  probes.flat_map(group => group.filter(probe => probe.is_bare).map(probe => probe.place))
+  probes
 }
 
-// Goes round both ends of the rope, along both sides of each link, and round each bend.
-fn visit_rim(stroke: Stroke, visit: fn(Vec2)) {
-  offset = if stroke.effect == :add { standoff } else { -standoff }
+// Goes round both ends of the rope, along both sides of each link, and round each bend. It visits
+// places that are `offset` outside the rim, each with the way that's outward there.
+fn visit_rim(stroke: Stroke, offset: F32, visit: fn(Vec2, Vec2)) {
   links = stroke.links()
   (first, last) = (links[0], links[links.size - 1])
   visit_arc(first.from, first.from_radius + offset, 0, tau, visit)
@@ -64,7 +105,11 @@ fn visit_rim(stroke: Stroke, visit: fn(Vec2)) {
     for side in [F32(-1), 1] {
       angle = heading(link) + side * flare(link)
       outward = direction(angle)
-      visit_line(link.from + outward * from_radius, link.to + outward * to_radius, visit)
+      visit_line(
+        link.from + outward * from_radius,
+        link.to + outward * to_radius,
+        place => visit(place, outward),
+      )
       visit_arc(link.to, to_radius, angle, bend + side * (flare(next) - flare(link)), visit)
     }
   }
@@ -82,11 +127,11 @@ fn visit_line(from: Vec2, to: Vec2, visit: fn(Vec2)) {
   visit_shares((to - from).length(), share => visit(from.mix(to, share)))
 }
 
-fn visit_arc(center: Vec2, radius: F32, angle: F32, sweep: F32, visit: fn(Vec2)) {
-  visit_shares(
-    radius * sweep.abs(),
-    share => visit(center + direction(angle + sweep * share) * radius),
-  )
+fn visit_arc(center: Vec2, radius: F32, angle: F32, sweep: F32, visit: fn(Vec2, Vec2)) {
+  visit_shares(radius * sweep.abs(), share => {
+    outward = direction(angle + sweep * share)
+    visit(center + outward * radius, outward)
+  })
 }
 
 fn visit_shares(length: F32, visit: fn(F32)) {

@@ -291,6 +291,42 @@ test "only New bag throws icing away" {
   expect tab.texts(css(".queue li")) == ["Nothing in the bag"]
 }
 
+fn cover_slate(tab: BrowserTab) {
+  drag_through(tab, [
+    (0.0, 0.0), (8.0, 0.0), (292.0, 0.0), (300.0, 0.0), (300.0, 8.0), (300.0, 222.0),
+    (300.0, 230.0), (292.0, 230.0), (8.0, 230.0), (0.0, 230.0), (0.0, 222.0), (0.0, 8.0),
+  ])
+}
+
+fn colors_at(tab: BrowserTab, places: [(F64, F64)]) -> List<TestColor> {
+  look(tab)
+  places.map(((x, y)) => color_at(tab, x, y))
+}
+
+test "in a wide window, dough at the slate's border leaves the cloth on each side as it was" {
+  set_time_limit(960s)
+  tab = open_kitchen()
+  tab.resize(1700, 700)
+  tab.click("Blank slate")
+  cloth = [(-30.0, 130.0), (-85.0, 130.0), (330.0, 130.0), (385.0, 60.0)]
+  blank = colors_at(tab, cloth)
+  drag_through(tab, [(150.0, 115.0), (-9.0, 130.0)])
+  expect colors_at(tab, cloth) == blank and is_cookie(color_at(tab, 8.0, 129.0))
+  cover_slate(tab)
+  expect colors_at(tab, cloth) == blank
+}
+
+test "in a tall window, it leaves the cloth above and below as it was" {
+  set_time_limit(480s)
+  tab = open_kitchen()
+  tab.resize(940, 900)
+  tab.click("Blank slate")
+  cloth = [(150.0, -30.0), (40.0, -60.0), (150.0, 260.0), (260.0, 290.0)]
+  blank = colors_at(tab, cloth)
+  cover_slate(tab)
+  expect colors_at(tab, cloth) == blank
+}
+
 // ## Painting
 
 fn drag_through(tab: BrowserTab, places: [(F64, F64)]) {
@@ -422,10 +458,7 @@ test "a dab beside the bead makes one Vanilla batch, and neither it nor Undo sto
 
 fn open_striped_slate() -> BrowserTab {
   tab = open_kitchen()
-  drag_through(tab, [
-    (0.0, 0.0), (8.0, 0.0), (292.0, 0.0), (300.0, 0.0), (300.0, 8.0), (300.0, 222.0),
-    (300.0, 230.0), (292.0, 230.0), (8.0, 230.0), (0.0, 230.0), (0.0, 222.0), (0.0, 8.0),
-  ])
+  cover_slate(tab)
   tab.click("Fine")
   tab.click("Paint")
   tab.click("Paint with Sky")

@@ -30,8 +30,11 @@ pub fn samples_of(plan: Plan) -> Grid<Sample> {
   grid
 }
 
+// The grid repeats its outermost cells beyond its border, where the dough is that much farther off.
 fn sample_at(samples: Grid<Sample>, place: Vec2) -> Sample {
-  samples.sample(place / board_size, (a, b, t) => a + (b - a) * t)
+  nearest = samples.sample(place / board_size, (a, b, t) => a + (b - a) * t)
+  beyond = ((place - board_size / 2).abs() - (board_size / 2 - 0.5)).max(Vec2.zero())
+  Sample { ..nearest, depth: nearest.depth - beyond.length() }
 }
 
 // The color at a place, once the cookie is laid over the `slate`. The `paint` is premultiplied, and

@@ -618,3 +618,43 @@ test "Finish now shares a line with Pipe again, even on a narrow phone" {
   expect again.x + again.width < row.x + row.width + 0.1
   expect not tab.overflows_horizontally(css("aside"))
 }
+
+// ## Pieces, loops and slivers
+
+fn finished_caption(tab: BrowserTab) -> Text {
+  tab.click("Finish now")
+  caption_of(tab)
+}
+
+test "the caption tells of the largest piece until a tap, and of the tapped one after it" {
+  set_time_limit(480s)
+  tab = open_kitchen()
+  tap(tab, 250.0, 110.0)
+  tab.click("Lollipops")
+  expect finished_caption(tab) == "One unbroken bead, 3.56 m long. 2 lobes are out of reach."
+
+  tab.click("Heart")
+  tab.click("Cut holes")
+  for x in [110.0, 190.0] { drag_through(tab, [(150.0, 100.0), (x, 230.0)]) }
+  tap(tab, 100.0, 100.0)
+  tap(tab, 150.0, 118.0)
+  expect finished_caption(tab).starts_with("One unbroken bead, 0.46 m long.")
+  tab.click("Broad")
+  expect finished_caption(tab).starts_with("One unbroken bead, 0.31 m long.")
+}
+
+test "the caption counts a sliver once, and has an oval that ran on as solid" {
+  set_time_limit(480s)
+  tab = open_kitchen()
+  tab.click("Heart")
+  tab.click("Cut holes")
+  for y in [100.0, 108.0] { drag_through(tab, [(100.0, y), (200.0, y + 40.0)]) }
+  expect finished_caption(tab).ends_with("m long. 1 lobe is out of reach.")
+
+  tab.click("Blank slate")
+  drag_through(tab, List.filled_by(95, i => {
+    (150.0 + 100.0 * (F64(i) * 0.1).cos(), 115.0 + 50.0 * (F64(i) * 0.1).sin())
+  }))
+
+  expect finished_caption(tab) == "One unbroken bead, 3.41 m long."
+}

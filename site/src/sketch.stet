@@ -66,7 +66,7 @@ fn Sketch.rest_of_lap(self) -> List<Vec2>? {
     gap = gaps.min() else panic("an empty lap")
     leeway = leeway_for(curve.loop_length(lap))
     has_run_on = curve.length(@places) > curve.loop_length(lap) + leeway
-    if has_run_on and gap < widest_overlap and length_astray(onward, lap, leeway) < leeway {
+    if has_run_on and gap < widest_overlap and runs_along(onward, lap, leeway) {
       return lap[(try gaps.find(gap)) + 1..]
     }
   }
@@ -98,24 +98,30 @@ fn Sketch.lap_sizes(self, most: Int) -> List<Int> {
   sizes
 }
 
-// How much of a line has no part of the lap near it that runs the same way.
-fn length_astray(line: [Vec2], lap: [Vec2], leeway: F32) -> F32 {
-  var length: F32 = 0
+// Whether all but a short way of the line has a part of the lap near it that runs the same way.
+fn runs_along(line: [Vec2], lap: [Vec2], leeway: F32) -> Bool {
+  var astray: F32 = 0, latest = 0
   for i in 1..line.size {
     step = line[i] - line[i - 1]
-    if not runs_beside(lap, line[i], step, leeway) { length += step.length() }
+    if link_beside(lap, latest, line[i], step, leeway) is some(link) {
+      latest = link
+    } else {
+      astray += step.length()
+      if astray >= leeway { return false }
+    }
   }
 
-  length
+  true
 }
 
-fn runs_beside(lap: [Vec2], place: Vec2, heading: Vec2, leeway: F32) -> Bool {
-  for i, from in lap {
-    to = around(lap, i + 1)
-    if heading.dot(to - from) > 0 and distance_to_segment(place, from, to) < leeway { return true }
+// This is asked on every frame of a drag, so it looks first where the last one was found.
+fn link_beside(lap: [Vec2], first: Int, place: Vec2, heading: Vec2, leeway: F32) -> Int? {
+  for i in first..first + lap.size {
+    (from, to) = (around(lap, i), around(lap, i + 1))
+    if heading.dot(to - from) > 0 and distance_to_segment(place, from, to) < leeway { return i }
   }
 
-  false
+  none
 }
 
 // A rope of dough has room for two passes of the broadest nozzle.

@@ -131,3 +131,8 @@ test "a horseshoe's inner side doesn't run on along its outer one, however near 
   expect stroke.is_filled and survey.holds(stroke, vec2(-56, 0))
   expect not survey.holds(stroke, vec2(0, 0))
 }
+
+test "a scribble that ends near its start is closed by a straight line" {
+  scribble = [vec2(20, 45), vec2(115, 50), vec2(20, 62), vec2(115, 72), vec2(20, 85)]
+  expect drawn(scribble) == patch(steadied(scribble), 2).cutting()
+}

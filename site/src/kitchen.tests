@@ -2,14 +2,15 @@ import math { tau }
 import shading { direction }
 import ./caption
 import ./listing
-import ./matching { await_bead, left_of, with_cherry_wings, with_striped_slate }
 import ./plan/dough { Effect, disk, patch, rope }
 import ./plan/field
 import ./plan/plan { anywhere, ending_in, scribbles }
 import ./rules/bag { Stripe }
-import ./sketch { Sketch }
+import ./sketch { drawn }
 
-const center = vec2(150, 115)
+// ## Kitchens to begin from
+
+pub const center = vec2(150, 115)
 
 pub fn with_small_cookie() -> Kitchen {
   var kitchen = Kitchen(1)
@@ -18,9 +19,88 @@ pub fn with_small_cookie() -> Kitchen {
   kitchen
 }
 
+pub const in_wedge = vec2(230, 115)
+
+// The point of the wedge is nearer to the round cookie than to its own broad end.
+pub fn with_wedge() -> Kitchen {
+  var kitchen = with_small_cookie()
+  kitchen.draw(patch([vec2(175, 115), vec2(240, 106), vec2(240, 124)], 2))
+  kitchen
+}
+
+pub fn with_cherry_wings() -> Kitchen {
+  var kitchen = Kitchen(1)
+  kitchen.paint(left_of(130, :cherry))
+  await_bead(edit kitchen)
+  kitchen
+}
+
+pub fn with_striped_slate() -> Kitchen {
+  var kitchen = Kitchen(1)
+  kitchen.draw(left_of(300, :sky).stroke)
+  kitchen.fit(:fine)
+  for x in 15..=285 by 30 {
+    kitchen.paint(Coat { stroke: rope([vec2(F32(x), 0), vec2(F32(x), 230)], 9, 9), flavor: :sky })
+  }
+
+  await_bead(edit kitchen)
+  kitchen
+}
+
+// ## Things to do in one
+
 pub fn run(edit kitchen: Kitchen, seconds: Int) {
   for _ in 0..seconds * steps_per_second { kitchen.step() }
 }
+
+pub fn await_bead(edit kitchen: Kitchen) {
+  while kitchen.piping.bead is none and not kitchen.piping.is_over() { kitchen.step() }
+}
+
+pub fn drag(edit kitchen: Kitchen, effect: Effect, places: [Vec2]) {
+  kitchen.draw(drawn(places, effect: effect) else panic("that's a tap"))
+}
+
+// Goes round an oval so many times, from its right-hand end.
+pub fn oval(middle: Vec2, size: Vec2, turns: F32) -> List<Vec2> {
+  steps = (turns * 200).round().to_int_clamped()
+  List.filled_by(steps + 1, i => middle + direction(F32(i) * tau / 200) * size / 2)
+}
+
+// Paints all of the slate that's left of x.
+pub fn left_of(x: F32, flavor: Flavor) -> Coat {
+  Coat { stroke: patch([vec2(0, 0), vec2(x - 2, 0), vec2(x - 2, 230), vec2(0, 230)], 2), flavor }
+}
+
+pub fn cm_of(flavor: Flavor, centimeters: Int) -> Batch {
+  Batch { flavor, length: centimeters * ticks_per_cm }
+}
+
+// ## What to ask of one
+
+pub fn is_filled(kitchen: Kitchen, place: Vec2) -> Bool {
+  kitchen.piping.plan.reach.room.at(place) > 0
+}
+
+pub fn is_marked(kitchen: Kitchen, place: Vec2) -> Bool {
+  kitchen.piping.plan.reach.stranded[field.cell_at(place)]
+}
+
+pub fn piped_batches(kitchen: Kitchen) -> List<Batch> {
+  kitchen.bag.stripes().map(it => Batch { flavor: it.flavor, length: it.to - it.from })
+}
+
+pub fn in_mm(batches: [Batch]) -> List<(Flavor, Int)> {
+  batches.map(batch => (batch.flavor, (batch.length + 50) / 100))
+}
+
+pub fn expect_bead_of(edit kitchen: Kitchen, meters: F64, lobes: Int) {
+  kitchen.finish()
+  expect (F64(kitchen.piping.length()) / 100_000.0 - meters).abs() <= 0.05
+  expect kitchen.piping.plan.reach.marks.size == lobes
+}
+
+// ## The bag, the tour and the check
 
 test "topping up loads just enough to finish the bead" {
   var kitchen = with_small_cookie()
@@ -84,19 +164,6 @@ test "the tour goes on from a blank slate" {
   kitchen.is_touring = true
   run(edit kitchen, 9)
   expect kitchen.recipe == :gingerbread
-}
-
-fn is_marked(kitchen: Kitchen, place: Vec2) -> Bool {
-  kitchen.piping.plan.reach.stranded[field.cell_at(place)]
-}
-
-const in_wedge = vec2(230, 115)
-
-// The point of the wedge is nearer to the round cookie than to its own broad end.
-fn with_wedge() -> Kitchen {
-  var kitchen = with_small_cookie()
-  kitchen.draw(patch([vec2(175, 115), vec2(240, 106), vec2(240, 124)], 2))
-  kitchen
 }
 
 test "a tap on the point of a marked wedge fills that wedge" {
@@ -209,26 +276,6 @@ test "no change of cookie, start or nozzle loses icing, even partway through a b
 }
 
 // ## Which piece is filled
-
-fn drag(edit kitchen: Kitchen, effect: Effect, places: [Vec2]) {
-  var line = Sketch(effect, places[0])
-  for place in places { line.extend(place) }
-  kitchen.draw(line.stroke() else panic("that's a tap"))
-}
-
-// Goes round an oval so many times, from its right-hand end.
-fn oval(middle: Vec2, size: Vec2, turns: F32) -> List<Vec2> {
-  steps = (turns * 200).round().to_int_clamped()
-  List.filled_by(steps + 1, i => middle + direction(F32(i) * tau / 200) * size / 2)
-}
-
-fn expect_bead_of(edit kitchen: Kitchen, meters: F64, lobes: Int) {
-  kitchen.finish()
-  expect (F64(kitchen.piping.length()) / 100_000.0 - meters).abs() <= 0.05
-  expect kitchen.piping.plan.reach.marks.size == lobes
-}
-
-fn is_filled(kitchen: Kitchen, place: Vec2) -> Bool { kitchen.piping.plan.reach.room.at(place) > 0 }
 
 test "a ready-made cookie forgets the tap, and Undo brings it back" {
   set_time_limit(120s)
@@ -457,9 +504,9 @@ test "an oval is solid however far past its start it's drawn" {
 
 test "an oval that's painted one and a half times round paints its middle, and half a turn doesn't" {
   turns = F32(each(0.5, 1.5))
-  var kitchen = with_small_cookie(), line = Sketch(:add, vec2(250, 115), paint: :sky)
-  for place in oval(center, vec2(200, 100), turns) { line.extend(place) }
-  kitchen.paint(Coat { stroke: line.stroke() else panic("that's a tap"), flavor: :sky })
+  stroke = drawn(oval(center, vec2(200, 100), turns), effect: :add, paint: :sky)
+  var kitchen = with_small_cookie()
+  kitchen.paint(Coat { stroke: stroke else panic("that's a tap"), flavor: :sky })
   await_bead(edit kitchen)
   expect kitchen.matching.batches.map(batch => batch.flavor)
     == [if turns > 1 { Flavor.sky } else { :vanilla }]
@@ -505,14 +552,6 @@ test "one thin strip between two cuts is one lobe" {
 }
 
 // ## Finishing at once
-
-fn piped_batches(kitchen: Kitchen) -> List<Batch> {
-  kitchen.bag.stripes().map(it => Batch { flavor: it.flavor, length: it.to - it.from })
-}
-
-fn cm_of(flavor: Flavor, centimeters: Int) -> Batch {
-  Batch { flavor, length: centimeters * ticks_per_cm }
-}
 
 test "finishing the butterfly keeps its first meter, and the tour goes on 8 seconds later" {
   var kitchen = Kitchen(1)

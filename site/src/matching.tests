@@ -1,36 +1,17 @@
 import random
 import shading { Vec2, srgb, vec2 }
 import ./draw/bands
-import ./kitchen { Kitchen, run, with_small_cookie }
+import ./kitchen {
+  Kitchen, await_bead, center, in_mm, left_of, piped_batches, run, with_cherry_wings,
+  with_small_cookie, with_striped_slate,
+}
 import ./nozzle { Nozzle }
 import ./paint { any_coat, dab, walk }
-import ./plan/dough { disk, patch, rope }
+import ./plan/dough { disk }
 import ./plan/survey
 import ./recipes { Recipe }
 import ./rules/bag { Flavor }
 import ./rules/stretches { runs_in }
-
-const center = vec2(150, 115)
-
-pub fn await_bead(edit kitchen: Kitchen) {
-  while kitchen.piping.bead is none and not kitchen.piping.is_over() { kitchen.step() }
-}
-
-// Paints all of the slate that's left of x.
-pub fn left_of(x: F32, flavor: Flavor) -> Coat {
-  Coat { stroke: patch([vec2(0, 0), vec2(x - 2, 0), vec2(x - 2, 230), vec2(0, 230)], 2), flavor }
-}
-
-pub fn with_cherry_wings() -> Kitchen {
-  var kitchen = Kitchen(1)
-  kitchen.paint(left_of(130, :cherry))
-  await_bead(edit kitchen)
-  kitchen
-}
-
-fn in_mm(batches: [Batch]) -> List<(Flavor, Int)> {
-  batches.map(batch => (batch.flavor, (batch.length + 50) / 100))
-}
 
 test "the butterfly's left wings take 15 batches" {
   lengths = [735, 298, 29, 229, 879, 747, 40, 225, 433, 304, 31, 576, 672, 464, 920]
@@ -121,8 +102,7 @@ test "a bag to match throws the old icing away, and what's loaded later goes beh
 
   kitchen.load(sky)
   pipe_to_the_end(edit kitchen)
-  expect kitchen.bag.stripes().map(it => Batch { flavor: it.flavor, length: it.to - it.from })
-    == batches
+  expect piped_batches(kitchen) == batches
   kitchen.start_over()
   expect kitchen.bag.waiting() == [sky]
 }
@@ -171,18 +151,6 @@ test "after a fresh start, what's left of a bag to match comes out first, and ru
   run(edit kitchen, 60)
   expect kitchen.piping.length() - kitchen.bag.piped == 80_000 and kitchen.bag.is_empty()
   expect kitchen.matching.batches == batches
-}
-
-pub fn with_striped_slate() -> Kitchen {
-  var kitchen = Kitchen(1)
-  kitchen.draw(left_of(300, :sky).stroke)
-  kitchen.fit(:fine)
-  for x in 15..=285 by 30 {
-    kitchen.paint(Coat { stroke: rope([vec2(F32(x), 0), vec2(F32(x), 230)], 9, 9), flavor: :sky })
-  }
-
-  await_bead(edit kitchen)
-  kitchen
 }
 
 test "on a striped slate, the last stripes lie as true as the first, and the bag ends empty" {

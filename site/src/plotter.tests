@@ -1,4 +1,4 @@
-import ./matching { with_cherry_wings, with_striped_slate }
+import ./kitchen { with_cherry_wings, with_striped_slate }
 import ./plan/bead { bead_through, route_through }
 import ./rules/stretches { in_ticks }
 

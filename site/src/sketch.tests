@@ -3,8 +3,9 @@ import random
 import shading { direction, vec2 }
 import ./plan/survey
 
-fn drawn(places: [Vec2]) -> Stroke? {
-  var sketch = Sketch(:cut, places[0])
+// What a drag through these places makes.
+pub fn drawn(places: [Vec2], effect: Effect = :cut, paint: Flavor? = none) -> Stroke? {
+  var sketch = Sketch(effect, places[0], paint: paint)
   for place in places { sketch.extend(place) }
   sketch.stroke()
 }

@@ -80,10 +80,11 @@ fn fault_in_picture(plan: Plan, width: F32) -> Text? {
   none
 }
 
-fn fault_in_scribbles(seed: Int) -> Text? {
+fn fault_in_scribbles(seed: Int, starts_on_dough: Bool = false) -> Text? {
   var rng = random.new(seed)
   strokes = scribbles(edit rng)
-  fault(strokes, Nozzle.all[seed % 3].width, anywhere(edit rng))
+  start = if starts_on_dough { Survey(strokes).deepest_place() } else { anywhere(edit rng) }
+  fault(strokes, Nozzle.all[seed % 3].width, start)
 }
 
 test "any scribble gets a bead that fills all of it that isn't marked" {
@@ -91,15 +92,9 @@ test "any scribble gets a bead that fills all of it that isn't marked" {
   expect fault_in_scribbles(each(0..24)) is none
 }
 
-fn fault_from_inside(seed: Int) -> Text? {
-  var rng = random.new(seed)
-  strokes = scribbles(edit rng)
-  fault(strokes, Nozzle.all[seed % 3].width, Survey(strokes).deepest_place())
-}
-
 test "a start that's on the dough gets all that the coin can slide to from there" {
   set_time_limit(120s)
-  expect fault_from_inside(each(24..48)) is none
+  expect fault_in_scribbles(each(24..48), starts_on_dough: true) is none
 }
 
 test "the bead's edge overhangs a sharp inside corner by less than a tenth of a millimeter" {

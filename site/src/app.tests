@@ -1,51 +1,15 @@
-import test_tabs { BrowserTab, TestColor, css, open_blank_tab, open_tab, wait }
+import test_tabs { css, open_tab, wait }
+import ./tests/pixels {
+  color_at, colors_at, contrast, is_blue, is_cloth, is_cocoa, is_cookie, is_mostly, is_pale, is_red,
+  is_rose, is_slate, is_white, look,
+}
+import ./tests/tabs {
+  caption_of, cover_slate, drag_round, drag_through, finished_caption, has_nothing_to_match,
+  open_kitchen, open_strip, open_striped_slate, paint_left_wings, saved, skip_ahead, summary_of,
+  tap,
+}
 
 with test_tabs
-
-// The software GPU is slow, so it only draws when a test is about to look.
-fn open_kitchen() -> BrowserTab {
-  tab = open_blank_tab()
-  tab.add_gpu()
-  tab.resize(940, 500)
-  tab.visit("/")
-  tab.set_gpu_drawing(false)
-  wait(50ms)
-  tab
-}
-
-fn look(tab: BrowserTab) {
-  tab.set_gpu_drawing(true)
-  wait(35ms)
-  tab.set_gpu_drawing(false)
-}
-
-// Where a place on the board should be on the canvas, which shows at least 320 by 250 mm.
-fn on_canvas(tab: BrowserTab, x: F64, y: F64) -> (F64, F64) {
-  box = tab.bounding_box(css("canvas"))
-  scale = min(box.width / 320.0, box.height / 250.0)
-  (box.width / 2.0 + (x - 150.0) * scale, box.height / 2.0 + (y - 115.0) * scale)
-}
-
-fn color_at(tab: BrowserTab, x: F64, y: F64) -> TestColor {
-  (across, down) = on_canvas(tab, x, y)
-  tab.color_at(css("canvas"), across, down)
-}
-
-// How much the blue varies along a short line, which shows whether there's a pattern there.
-fn contrast(tab: BrowserTab, from: (F64, F64), step: (F64, F64)) -> Int {
-  blues = List
-    .filled_by(10, i => color_at(tab, from.0 + F64(i) * step.0, from.1 + F64(i) * step.1).b)
-    .sorted()
-  blues[9] - blues[0]
-}
-
-fn is_slate(color: TestColor) -> Bool { color.r < color.b < 110 }
-fn is_red(color: TestColor) -> Bool { color.r > 120 and color.r > 2 * max(color.g, color.b) }
-fn is_cloth(color: TestColor) -> Bool { color.r > 200 and color.b > 130 }
-
-fn is_cookie(color: TestColor) -> Bool {
-  150 < color.r < 230 and color.r > color.g + 35 and color.g > color.b + 35
-}
 
 test "the first screen has a butterfly with holes, on a slate, on a cloth" {
   set_time_limit(240s)
@@ -66,16 +30,6 @@ test "the page says so if there's no GPU" {
   expect open_tab("/").is_visible("This page needs WebGPU.")
 }
 
-// The kitchen takes the same steps at this lower frame rate, and the test runs sooner.
-fn skip_ahead(tab: BrowserTab, time: Duration) {
-  tab.set_frame_rate(10)
-  wait(time)
-  tab.set_frame_rate(60)
-  wait(100ms)
-}
-
-fn is_rose(color: TestColor) -> Bool { color.r > 200 and color.r > color.b > color.g + 10 }
-
 test "left alone, it pipes the butterfly, and goes on after the GPU is lost" {
   set_time_limit(240s)
   tab = open_kitchen()
@@ -88,28 +42,6 @@ test "left alone, it pipes the butterfly, and goes on after the GPU is lost" {
   expect is_rose(color_at(tab, 212.0, 212.8))
   expect is_cookie(color_at(tab, 88.0, 211.0))
 }
-
-fn point_at(tab: BrowserTab, x: F64, y: F64) {
-  (across, down) = on_canvas(tab, x, y)
-  tab.point_at(css("canvas"), across, down)
-}
-
-fn tap(tab: BrowserTab, x: F64, y: F64) {
-  point_at(tab, x, y)
-  tab.pointer_down()
-  tab.pointer_up()
-}
-
-// Drags most of the way round a circle, and leaves the pointer down.
-fn drag_round(tab: BrowserTab, x: F64, y: F64, radius: F64) {
-  point_at(tab, x + radius, y)
-  tab.pointer_down()
-  for i in 1..=20 {
-    point_at(tab, x + radius * (F64(i) * 0.3).cos(), y + radius * (F64(i) * 0.3).sin())
-  }
-}
-
-fn caption_of(tab: BrowserTab) -> Text { tab.texts(css(".caption"))[0] }
 
 test "a loop that's drawn becomes an island, and a tap on it moves the bead there" {
   set_time_limit(240s)
@@ -126,23 +58,6 @@ test "a loop that's drawn becomes an island, and a tap on it moves the bead ther
   expect caption_of(tab) == "Tracing 3 contours…"
   skip_ahead(tab, 5s)
   expect caption_of(tab) == "One unbroken bead, 0.14 m long. 1 lobe is out of reach."
-}
-
-fn is_blue(color: TestColor) -> Bool { color.b > 150 and color.b > color.r + 50 }
-
-// A straight strip from x = 30 to 270, which is 18 mm wide. The broad nozzle makes just two passes
-// along it, and the upper one sets off to the left from x = 230.
-fn open_strip() -> BrowserTab {
-  tab = open_kitchen()
-  tab.click("Blank slate")
-  tab.click("Broad")
-  tab.click("New bag")
-  point_at(tab, 30.0, 150.0)
-  tab.pointer_down()
-  point_at(tab, 270.0, 150.0)
-  tab.pointer_up()
-  tap(tab, 230.0, 140.0)
-  tab
 }
 
 test "loaded colors show in the bag, and come out in order, each for its own length" {
@@ -209,9 +124,6 @@ test "a hole can be cut and undone, and a blank slate asks for a shape" {
   expect is_slate(color_at(tab, 150.0, 115.0))
   expect caption_of(tab) == "Draw a shape on the slate."
 }
-
-fn is_white(color: TestColor) -> Bool { color.r > 220 and color.b > 190 }
-fn is_cocoa(color: TestColor) -> Bool { color.b < color.r < 150 }
 
 test "a ring is traced and becomes the line, and can be shown again later" {
   set_time_limit(240s)
@@ -291,18 +203,6 @@ test "only New bag throws icing away" {
   expect tab.texts(css(".queue li")) == ["Nothing in the bag"]
 }
 
-fn cover_slate(tab: BrowserTab) {
-  drag_through(tab, [
-    (0.0, 0.0), (8.0, 0.0), (292.0, 0.0), (300.0, 0.0), (300.0, 8.0), (300.0, 222.0),
-    (300.0, 230.0), (292.0, 230.0), (8.0, 230.0), (0.0, 230.0), (0.0, 222.0), (0.0, 8.0),
-  ])
-}
-
-fn colors_at(tab: BrowserTab, places: [(F64, F64)]) -> List<TestColor> {
-  look(tab)
-  places.map(((x, y)) => color_at(tab, x, y))
-}
-
 test "in a wide window, dough at the slate's border leaves the cloth on each side as it was" {
   set_time_limit(960s)
   tab = open_kitchen()
@@ -329,22 +229,6 @@ test "in a tall window, it leaves the cloth above and below as it was" {
 
 // ## Painting
 
-fn drag_through(tab: BrowserTab, places: [(F64, F64)]) {
-  point_at(tab, places[0].0, places[0].1)
-  tab.pointer_down()
-  for (x, y) in places[1..] { point_at(tab, x, y) }
-  tab.pointer_up()
-}
-
-// A loop's paint reaches 2 mm beyond it, and these short sides keep its corners off the cookie.
-fn paint_left_wings(tab: BrowserTab) {
-  tab.click("Paint")
-  drag_through(tab, [
-    (128.0, 0.0), (128.0, 8.0), (128.0, 222.0), (128.0, 230.0), (0.0, 230.0), (0.0, 222.0),
-    (0.0, 8.0), (0.0, 0.0), (120.0, 0.0),
-  ])
-}
-
 test "while Paint is chosen, the swatches pick the paint and load nothing" {
   tab = open_tab("/")
   tab.click("Paint")
@@ -358,11 +242,6 @@ test "while Paint is chosen, the swatches pick the paint and load nothing" {
   tab.click("Load Mint")
   expect tab.texts(css(".queue li")) == ["Mint 30 cm"]
   expect tab.count(css(`.swatches [aria-pressed="true"]`)) == 0
-}
-
-// Whether most of a line 4.5 mm long has some color. A thread of icing may cross it.
-fn is_mostly(tab: BrowserTab, x: F64, y: F64, is_color: fn(TestColor) -> Bool) -> Bool {
-  List.filled_by(5, i => color_at(tab, x + F64(i - 2) * 0.9, y)).count(is_color) >= 3
 }
 
 test "the paint and the marks show over the icing while Paint is chosen, even if it's followed" {
@@ -396,18 +275,6 @@ test "the paint and the marks show over the icing while Paint is chosen, even if
   expect is_slate(color_at(tab, 20.0, 200.0)) and not is_mostly(tab, 234.0, 173.0, is_cookie)
 }
 
-fn saved(tab: BrowserTab, button: Str) -> Text {
-  tab.click(button)
-  (tab.downloads().last() else panic("expected a file")).text()
-}
-
-fn summary_of(tab: BrowserTab) -> List<Text> { tab.texts(css(".match strong, .totals li")) }
-
-fn has_nothing_to_match(tab: BrowserTab) -> Bool {
-  expect tab.is_disabled("Save list") == tab.is_disabled("New bag to match")
-  tab.is_disabled("Save list")
-}
-
 test "painted wings are counted, saved, loaded and piped" {
   set_time_limit(960s)
   tab = open_kitchen()
@@ -434,8 +301,6 @@ test "painted wings are counted, saved, loaded and piped" {
   expect saved(tab, "Save list") == list and saved(tab, "Save SVG") == drawing
 }
 
-fn is_pale(color: TestColor) -> Bool { color.r > 180 and color.g > 160 and color.b > 140 }
-
 test "a dab beside the bead makes one Vanilla batch, and neither it nor Undo stops the piping" {
   set_time_limit(960s)
   tab = open_kitchen()
@@ -454,18 +319,6 @@ test "a dab beside the bead makes one Vanilla batch, and neither it nor Undo sto
   tab.click("Undo")
   expect has_nothing_to_match(tab) and saved(tab, "Save SVG") == drawing
   expect caption_of(tab) == before and tab.texts(css(".queue li")) == bag
-}
-
-fn open_striped_slate() -> BrowserTab {
-  tab = open_kitchen()
-  cover_slate(tab)
-  tab.click("Fine")
-  tab.click("Paint")
-  tab.click("Paint with Sky")
-  for x in 15..=285 by 30 { drag_through(tab, [(F64(x), 0.0), (F64(x), 230.0)]) }
-  tab.click("Add dough")
-  skip_ahead(tab, 4s)
-  tab
 }
 
 test "hundreds of batches leave every control in reach, and run out with the bead" {
@@ -620,11 +473,6 @@ test "Finish now shares a line with Pipe again, even on a narrow phone" {
 }
 
 // ## Pieces, loops and slivers
-
-fn finished_caption(tab: BrowserTab) -> Text {
-  tab.click("Finish now")
-  caption_of(tab)
-}
 
 test "the caption tells of the largest piece until a tap, and of the tapped one after it" {
   set_time_limit(480s)

@@ -4,9 +4,8 @@ import ./tests/pixels {
   is_rose, is_slate, is_white, look,
 }
 import ./tests/tabs {
-  caption_of, cover_slate, drag_round, drag_through, finished_caption, has_nothing_to_match,
-  open_kitchen, open_strip, open_striped_slate, paint_left_wings, saved, skip_ahead, summary_of,
-  tap,
+  caption_of, cover_slate, drag_round, drag_through, has_nothing_to_match, open_kitchen, open_strip,
+  open_striped_slate, paint_left_wings, saved, skip_ahead, summary_of, tap,
 }
 
 with test_tabs
@@ -41,23 +40,6 @@ test "left alone, it pipes the butterfly, and goes on after the GPU is lost" {
   // The bead has gone round the foot of the right wing, but not yet the left.
   expect is_rose(color_at(tab, 212.0, 212.8))
   expect is_cookie(color_at(tab, 88.0, 211.0))
-}
-
-test "a loop that's drawn becomes an island, and a tap on it moves the bead there" {
-  set_time_limit(240s)
-  tab = open_kitchen()
-  drag_round(tab, 24.0, 206.0, 13.0)
-  look(tab)
-  expect color_at(tab, 11.0, 206.0).r > 240 and color_at(tab, 24.0, 206.0).r < 120
-
-  tab.pointer_up()
-  look(tab)
-  expect is_red(color_at(tab, 24.0, 208.0))
-
-  tap(tab, 24.0, 206.0)
-  expect caption_of(tab) == "Tracing 3 contours…"
-  skip_ahead(tab, 5s)
-  expect caption_of(tab) == "One unbroken bead, 0.14 m long. 1 lobe is out of reach."
 }
 
 test "loaded colors show in the bag, and come out in order, each for its own length" {
@@ -103,26 +85,6 @@ test "the bag leaves a finished bead, and a glint runs along it" {
   look(tab)
   expect is_slate(color_at(tab, 258.0, 109.0))
   expect is_blue(color_at(tab, 60.0, 146.0)) and color_at(tab, 150.0, 146.0).r > 170
-}
-
-test "a hole can be cut and undone, and a blank slate asks for a shape" {
-  set_time_limit(240s)
-  tab = open_kitchen()
-  expect tab.is_disabled("Undo")
-  tab.click("Cut holes")
-  drag_round(tab, 88.0, 173.0, 12.0)
-  tab.pointer_up()
-  look(tab)
-  expect is_slate(color_at(tab, 92.0, 177.0))
-
-  tab.click("Undo")
-  look(tab)
-  expect is_cookie(color_at(tab, 92.0, 177.0))
-
-  tab.click("Blank slate")
-  look(tab)
-  expect is_slate(color_at(tab, 150.0, 115.0))
-  expect caption_of(tab) == "Draw a shape on the slate."
 }
 
 test "a ring is traced and becomes the line, and can be shown again later" {
@@ -470,39 +432,4 @@ test "Finish now shares a line with Pipe again, even on a narrow phone" {
   expect finish.y == again.y and row.height == tab.bounding_box("Undo").height
   expect again.x + again.width < row.x + row.width + 0.1
   expect not tab.overflows_horizontally(css("aside"))
-}
-
-// ## Pieces, loops and slivers
-
-test "the caption tells of the largest piece until a tap, and of the tapped one after it" {
-  set_time_limit(480s)
-  tab = open_kitchen()
-  tap(tab, 250.0, 110.0)
-  tab.click("Lollipops")
-  expect finished_caption(tab) == "One unbroken bead, 3.56 m long. 2 lobes are out of reach."
-
-  tab.click("Heart")
-  tab.click("Cut holes")
-  for x in [110.0, 190.0] { drag_through(tab, [(150.0, 100.0), (x, 230.0)]) }
-  tap(tab, 100.0, 100.0)
-  tap(tab, 150.0, 118.0)
-  expect finished_caption(tab).starts_with("One unbroken bead, 0.46 m long.")
-  tab.click("Broad")
-  expect finished_caption(tab).starts_with("One unbroken bead, 0.31 m long.")
-}
-
-test "the caption counts a sliver once, and has an oval that ran on as solid" {
-  set_time_limit(480s)
-  tab = open_kitchen()
-  tab.click("Heart")
-  tab.click("Cut holes")
-  for y in [100.0, 108.0] { drag_through(tab, [(100.0, y), (200.0, y + 40.0)]) }
-  expect finished_caption(tab).ends_with("m long. 1 lobe is out of reach.")
-
-  tab.click("Blank slate")
-  drag_through(tab, List.filled_by(95, i => {
-    (150.0 + 100.0 * (F64(i) * 0.1).cos(), 115.0 + 50.0 * (F64(i) * 0.1).sin())
-  }))
-
-  expect finished_caption(tab) == "One unbroken bead, 3.41 m long."
 }

@@ -47,6 +47,16 @@ pub fn with_striped_slate() -> Kitchen {
   kitchen
 }
 
+// A random cookie and nozzle, which come after a tap on the cookie before them.
+pub fn with_scribbles(edit rng: random.Rng) -> Kitchen {
+  var kitchen = Kitchen(1)
+  kitchen.start_at(anywhere(edit rng))
+  kitchen.clear()
+  (size, strokes) = (Nozzle.all[rng.below(3)], scribbles(edit rng))
+  kitchen.change_to(Design { ..kitchen.design, strokes, nozzle: size })
+  kitchen
+}
+
 // ## Things to do in one
 
 pub fn run(edit kitchen: Kitchen, seconds: Int) {
@@ -166,43 +176,6 @@ test "the tour goes on from a blank slate" {
   expect kitchen.recipe == :gingerbread
 }
 
-test "a tap on the point of a marked wedge fills that wedge" {
-  var kitchen = with_wedge()
-  expect is_marked(kitchen, vec2(175, 115))
-  kitchen.start_at(vec2(174, 115))
-  expect not is_marked(kitchen, in_wedge) and is_marked(kitchen, center)
-}
-
-test "a tap anywhere on an island fills that one, whichever was being filled" {
-  set_time_limit(120s)
-  var kitchen = with_wedge()
-  kitchen.start_at(each(center, in_wedge))
-  x = F32(each(131, 169, 174, 180, 200, 241))
-  kitchen.start_at(vec2(x, 115))
-  expect is_marked(kitchen, in_wedge) == (x < 170) and is_marked(kitchen, center) == (x > 170)
-}
-
-test "a tap anywhere on a marked stalk fills the lobe that it leads to" {
-  set_time_limit(120s)
-  var kitchen = with_small_cookie()
-  head = center + vec2(70, 0)
-  kitchen.draw(rope([center, head], 3, 3))
-  kitchen.draw(disk(head, 15))
-  kitchen.fit(each(Nozzle.all))
-  kitchen.start_at(center)
-  tap = center + vec2(F32(each(25, 35, 50)), 0)
-  expect is_marked(kitchen, tap)
-  kitchen.start_at(tap)
-  expect not is_marked(kitchen, head) and is_marked(kitchen, center)
-}
-
-test "a tap on the slate, or on dough that's being filled, is where the bead starts" {
-  var kitchen = with_wedge()
-  tap = each(center, vec2(150, 96), vec2(150, 20))
-  kitchen.start_at(tap)
-  expect kitchen.piping.plan.start == tap
-}
-
 test "an empty board uses no icing" {
   var kitchen = Kitchen(1)
   kitchen.clear()
@@ -273,282 +246,6 @@ test "no change of cookie, start or nozzle loses icing, even partway through a b
   // The old bead is gone, and the new plan is for the cookie as it is now.
   Design { strokes, start, anchor, nozzle: size, .. } = kitchen.design
   expect kitchen.piping == Piping(Plan(strokes, size.width, start, anchor: anchor))
-}
-
-// ## Which piece is filled
-
-test "a ready-made cookie forgets the tap, and Undo brings it back" {
-  set_time_limit(120s)
-  var kitchen = Kitchen(1)
-  kitchen.start_at(vec2(250, 110))
-  kitchen.bake(:lollipops)
-  expect_bead_of(edit kitchen, 3.56, 2)
-  expect is_filled(kitchen, center + vec2(20, 0))
-
-  kitchen.undo()
-  kitchen.finish()
-  expect (kitchen.piping.nozzle_at(0) - vec2(250, 110)).length() < 3
-
-  kitchen.bake(:heart)
-  expect_bead_of(edit kitchen, 5.88, 0)
-  expect (kitchen.piping.nozzle_at(0) - vec2(150, 200)).length() < 4
-}
-
-test "a crumb only takes the bead from a big cookie once it's tapped" {
-  set_time_limit(120s)
-  var kitchen = Kitchen(1)
-  (middle, crumb) = (vec2(150, 90), vec2(103, 200))
-  kitchen.clear()
-  drag(edit kitchen, :add, oval(middle, vec2(140, 140), 1))
-  drag(edit kitchen, :add, [vec2(100, 200), vec2(106, 200)])
-  expect_bead_of(edit kitchen, 3.40, 1)
-  expect is_filled(kitchen, middle) and is_marked(kitchen, crumb)
-
-  kitchen.start_at(crumb)
-  expect is_filled(kitchen, crumb) and is_marked(kitchen, middle)
-  kitchen.fit(:fine)
-  expect is_filled(kitchen, crumb) and is_marked(kitchen, middle)
-}
-
-test "a wedge that was tapped near its tip is still filled with a broader nozzle" {
-  set_time_limit(120s)
-  var kitchen = Kitchen(1)
-  kitchen.bake(:heart)
-  for x in [F32(110), 190] { drag(edit kitchen, :cut, [vec2(150, 100), vec2(x, 230)]) }
-  kitchen.start_at(vec2(100, 100))
-  kitchen.start_at(vec2(150, 118))
-
-  // The wedge's own tip is a lobe, as well as the rest of the heart.
-  expect_bead_of(edit kitchen, 0.46, 2)
-  kitchen.fit(:broad)
-  expect is_filled(kitchen, vec2(150, 180)) and is_marked(kitchen, vec2(100, 100))
-  expect_bead_of(edit kitchen, 0.31, 2)
-}
-
-test "the largest piece is the one with most dough, though the coin has less play in it" {
-  var kitchen = with_small_cookie()
-  kitchen.draw(rope([vec2(90, 30), vec2(230, 30)], 5, 5))
-  expect is_filled(kitchen, vec2(150, 30)) and is_marked(kitchen, center)
-}
-
-test "of equal pieces, the one nearest the usual start is filled, and then the first from the left" {
-  var kitchen = Kitchen(1)
-  kitchen.clear()
-  middles: List<Vec2> = [vec2(150, 40), vec2(100, 150), vec2(200, 150)]
-  for middle in each(middles, middles.reversed()) { kitchen.draw(disk(middle, 20)) }
-  expect middles.map(middle => is_filled(kitchen, middle)) == [false, true, false]
-}
-
-const large_middle = vec2(50, 60)
-
-fn with_two_cookies() -> Kitchen {
-  var kitchen = with_small_cookie()
-  kitchen.draw(disk(large_middle, 40))
-  kitchen
-}
-
-test "a tapped piece that's split keeps the part by the tap, or else a part that has room" {
-  var kitchen = with_two_cookies()
-  (cut_x, keeps_left) = each((F32(146), true), (F32(138), false))
-  kitchen.start_at(vec2(132, 115))
-  kitchen.draw(rope([vec2(cut_x, 90), vec2(cut_x, 140)], 3.5, 3.5).cutting())
-  expect is_filled(kitchen, vec2(133, 115)) == keeps_left
-  expect is_filled(kitchen, vec2(160, 115)) != keeps_left
-}
-
-test "a tapped head is filled again once a nozzle has room in it, whichever came between" {
-  set_time_limit(120s)
-  var kitchen = with_two_cookies()
-  head = center + vec2(50, 0)
-  kitchen.draw(rope([center, head], 4, 4))
-  kitchen.draw(disk(head, 6))
-  kitchen.start_at(head)
-  for size in each<List<Nozzle>>([:fine], [:broad], [:fine, :broad]) { kitchen.fit(size) }
-  kitchen.fit(:medium)
-  expect is_filled(kitchen, head) and is_marked(kitchen, center)
-}
-
-test "while a tapped crumb has no room, the largest piece is filled, and not the nearest" {
-  set_time_limit(120s)
-  var kitchen = with_two_cookies()
-  crumb = center + vec2(35, 0)
-  kitchen.draw(disk(crumb, 5.5))
-  if each(true, false) { kitchen.fit(:broad) }
-  kitchen.start_at(crumb + vec2(4, 0))
-  kitchen.fit(:broad)
-  expect is_filled(kitchen, large_middle) and is_marked(kitchen, crumb)
-
-  if each(true, false) { kitchen.fit(:medium) } else { kitchen.draw(disk(crumb + vec2(7, 0), 9)) }
-  expect is_filled(kitchen, crumb) and is_marked(kitchen, large_middle)
-}
-
-test "a tapped piece that's cut away isn't mistaken for dough that's drawn in its place" {
-  var kitchen = with_two_cookies()
-  kitchen.start_at(center)
-  kitchen.draw(disk(center, 25).cutting())
-  kitchen.draw(disk(center, 20))
-  expect is_filled(kitchen, large_middle) and is_marked(kitchen, center)
-}
-
-test "a tap on the slate chooses the nearest piece, which a crumb there doesn't take over" {
-  var kitchen = with_two_cookies()
-  kitchen.start_at(vec2(200, 115))
-  kitchen.draw(disk(vec2(200, 115), 9))
-  expect is_filled(kitchen, center) and is_marked(kitchen, vec2(200, 115))
-}
-
-// Each is left with a tap from the cookie before it.
-fn with_scribbles(edit rng: random.Rng) -> Kitchen {
-  var kitchen = Kitchen(1)
-  kitchen.start_at(anywhere(edit rng))
-  kitchen.clear()
-  (size, strokes) = (Nozzle.all[rng.below(3)], scribbles(edit rng))
-  kitchen.change_to(Design { ..kitchen.design, strokes, nozzle: size })
-  kitchen
-}
-
-fn filled_area(kitchen: Kitchen) -> Int {
-  kitchen.piping.plan.reach.room.values.count(room => room > 0)
-}
-
-test "until a cookie is tapped, no tap on it would fill a larger piece" {
-  set_time_limit(240s)
-  var rng = random.new(each(0..16))
-  kitchen = with_scribbles(edit rng)
-  for sign in kitchen.piping.plan.reach.marks {
-    var tapped = copy kitchen
-    tapped.start_at(sign)
-    expect filled_area(tapped) <= filled_area(kitchen)
-  }
-
-  expect kitchen.piping.plan.start == vec2(150, 200)
-}
-
-// Half of the strokes go by the tap, where they're likeliest to lead the bead astray.
-fn change_anyhow(edit kitchen: Kitchen, edit rng: random.Rng, tap: Vec2) {
-  place = if rng.chance(0.5) { tap } else { anywhere(edit rng) }
-  aside = direction(F32(rng.float()) * 7) * F32(rng.below(60))
-  match rng.below(5) {
-    0 => kitchen.fit(Nozzle.all[rng.below(3)])
-    1 => kitchen.draw(disk(place, F32(rng.between(5, 25))).cutting())
-    2 => kitchen.draw(rope([place - aside, place + aside], 3.5, 3.5).cutting())
-    3 => kitchen.draw(rope([place, place + aside], 9, 9))
-    else => kitchen.draw(disk(place, F32(rng.between(4, 9))))
-  }
-}
-
-test "after a tap, no change moves the bead out of a piece that still has room" {
-  set_time_limit(240s)
-  var rng = random.new(each(0..24)), kitchen = with_scribbles(edit rng)
-  tap = field.center_of(rng.choice(roomy_cells(kitchen.piping.plan)) else return)
-  kitchen.start_at(tap)
-  var is_uncut = true
-  for _ in 0..6 {
-    before = copy kitchen.piping.plan
-    change_anyhow(edit kitchen, edit rng, tap)
-    after = copy kitchen.piping.plan
-    is_uncut = is_uncut and after.depths.at(tap) >= before.depths.at(tap)
-
-    // These are the places that the coin could slide to before, and where it still fits.
-    kept = roomy_cells(after).filter(cell => before.reach.room.values[cell] > before.width + 0.1)
-    if is_uncut and after.depths.at(tap) > after.width {
-      expect is_filled(kitchen, tap)
-    } else if kept.is_empty() {
-      return
-    } else {
-      expect kept.any(cell => after.reach.room.values[cell] > after.width - 0.1)
-    }
-  }
-}
-
-test "Undo and piping again each fill the piece that was filled before" {
-  set_time_limit(240s)
-  var rng = random.new(each(0..4)), kitchen = with_scribbles(edit rng), plans = List<Plan>()
-  tap = rng.choice(kitchen.piping.plan.reach.marks) else anywhere(edit rng)
-  kitchen.start_at(tap)
-  for i in 0..5 {
-    plans.push(kitchen.piping.plan)
-    kitchen.start_over()
-    expect kitchen.piping.plan == plans[i]
-    if i == 4 { kitchen.clear() } else { change_anyhow(edit kitchen, edit rng, tap) }
-  }
-
-  for earlier in reverse plans {
-    kitchen.undo()
-    expect kitchen.piping.plan == earlier
-  }
-}
-
-fn roomy_cells(layout: Plan) -> List<Int> {
-  List
-    .filled_by(field.cell_count, cell => cell)
-    .filter(cell => layout.depths.values[cell] > layout.width)
-}
-
-// ## Loops
-
-test "an oval is solid however far past its start it's drawn" {
-  set_time_limit(120s)
-  (size, turns, meters) = if each(true, false) {
-    (vec2(200, 100), each(1.0, 1.3, 1.4, 1.5, 1.55, 2.0, 2.5), 3.41)
-  } else {
-    (vec2(240, 60), each(1.35, 1.5), 2.50)
-  }
-
-  var kitchen = Kitchen(1)
-  kitchen.clear()
-  drag(edit kitchen, :add, oval(center, size, F32(turns)))
-  expect is_filled(kitchen, center)
-  expect_bead_of(edit kitchen, meters, 0)
-}
-
-test "an oval that's painted one and a half times round paints its middle, and half a turn doesn't" {
-  turns = F32(each(0.5, 1.5))
-  stroke = drawn(oval(center, vec2(200, 100), turns), effect: :add, paint: :sky)
-  var kitchen = with_small_cookie()
-  kitchen.paint(Coat { stroke: stroke else panic("that's a tap"), flavor: :sky })
-  await_bead(edit kitchen)
-  expect kitchen.matching.batches.map(batch => batch.flavor)
-    == [if turns > 1 { Flavor.sky } else { :vanilla }]
-}
-
-// ## Bare patches
-
-test "the middle of a cracker with nine holes is iced" {
-  set_time_limit(120s)
-  var kitchen = Kitchen(1)
-  kitchen.clear()
-  kitchen.fit(:broad)
-  corners = [vec2(80, 45), vec2(220, 45), vec2(220, 185), vec2(80, 185)]
-  square =
-    List.filled_by(281, i => corners[i / 70 % 4].mix(corners[(i / 70 + 1) % 4], F32(i % 70) / 70))
-  drag(edit kitchen, :add, square)
-  for i in 0..9 {
-    hole = vec2(F32(120 + 42 * (i % 3)), F32(85 + 42 * (i / 3)))
-    drag(edit kitchen, :cut, [hole, hole + vec2(0, 5)])
-  }
-
-  kitchen.start_at(vec2(148, 104))
-  expect_bead_of(edit kitchen, 2.46, 0)
-  spot = vec2(139.5, 110.5)
-  expect (kitchen.piping.bead else panic("no bead")).knots.any(knot => {
-    (knot.place - spot).length() < min(6.5 + knot.radius, 9.75)
-  })
-}
-
-// ## Slivers
-
-test "one thin strip between two cuts is one lobe" {
-  set_time_limit(120s)
-  var kitchen = Kitchen(1)
-  kitchen.bake(:heart)
-  for lower in [0, F32(each(8.0, 8.3, 10.0))] {
-    drag(edit kitchen, :cut, [vec2(100, 100 + lower), vec2(200, 140 + lower)])
-  }
-
-  kitchen.finish()
-  expect kitchen.piping.plan.reach.marks.size == 1
-  expect caption.of(kitchen).ends_with("m long. 1 lobe is out of reach.")
 }
 
 // ## Finishing at once

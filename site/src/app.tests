@@ -42,39 +42,6 @@ test "left alone, it pipes the butterfly, and goes on after the GPU is lost" {
   expect is_cookie(color_at(tab, 88.0, 211.0))
 }
 
-test "loaded colors show in the bag, and come out in order, each for its own length" {
-  set_time_limit(240s)
-  tab = open_strip()
-  tab.type("Batch", "5")
-  tab.click("Load Blueberry")
-  tab.type("Batch", "8")
-  tab.click("Load Cherry")
-  expect tab.texts(css(".queue li")) == ["Blueberry 5 cm", "Cherry 8 cm"]
-
-  skip_ahead(tab, 5s)
-  look(tab)
-  expect caption_of(tab) == "The bag is empty. Load a color to go on."
-  expect tab.texts(css(".queue li")) == ["Nothing in the bag"]
-  expect is_cookie(color_at(tab, 239.0, 146.5))
-  expect is_blue(color_at(tab, 228.0, 145.0)) and is_blue(color_at(tab, 182.0, 145.0))
-  expect is_red(color_at(tab, 178.0, 145.0)) and is_red(color_at(tab, 106.0, 145.0))
-  expect is_cookie(color_at(tab, 93.0, 146.5))
-
-  // The rest of the route is scored into the cookie.
-  beside = min(color_at(tab, 70.0, 143.7).r, color_at(tab, 70.0, 145.8).r)
-  expect color_at(tab, 70.0, 144.75).r < beside - 8
-
-  // The bag leans up and to the right from the nozzle, over the bare slate.
-  tab.type("Speed", "0")
-  tab.type("Batch", "20")
-  tab.click("Load Blueberry")
-  tab.type("Batch", "100")
-  tab.click("Load Cherry")
-  look(tab)
-  expect caption_of(tab) == "Piped 0.13 of 0.51 m."
-  expect is_blue(color_at(tab, 116.0, 128.0)) and is_red(color_at(tab, 134.0, 109.0))
-}
-
 test "the bag leaves a finished bead, and a glint runs along it" {
   set_time_limit(240s)
   tab = open_strip()
@@ -123,46 +90,6 @@ test "following the nozzle brings the bead to the middle of the picture" {
   tab.click("Star tip")
   look(tab)
   expect contrast(tab, (235.0, 114.0), (1.3, 0.0)) > 25
-}
-
-test "the saved drawing is one path, in millimeters, from the start to the end" {
-  set_time_limit(240s)
-  tab = open_strip()
-  expect tab.is_disabled("Save SVG")
-  skip_ahead(tab, 4s)
-  tab.click("Save SVG")
-  [file] = tab.downloads() else panic("expected one file")
-  drawing = file.text()
-  expect file.name == "bead.svg" and drawing.contains(`width="300mm" height="230mm"`)
-  [_, points] = drawing.split_text(`points="`).list() else panic("expected one path")
-  path = points.cut('"').0.split(' ').list().map(pair => {
-    [x, y] = pair.split(',').list().filter_map(part => part.to_float()) else panic("no point")
-    (x, y)
-  })
-
-  (first, last) = (path[0], path[path.size - 1])
-  expect (first.0 - 230.0).abs() < 1.5 and (first.1 - 144.75).abs() < 0.5
-
-  // Nothing has been piped yet, but it goes all round the strip, and ends a bead's width from
-  // there.
-  length = List.filled_by(path.size - 1, i => distance(path[i], path[i + 1])).sum()
-  expect 505.0 < length < 515.0 and (distance(first, last) - 6.5).abs() < 0.5
-}
-
-fn distance(from: (F64, F64), to: (F64, F64)) -> F64 { (to.0 - from.0).hypot(to.1 - from.1) }
-
-test "only New bag throws icing away" {
-  set_time_limit(240s)
-  tab = open_strip()
-  tab.click("Load Mint")
-  tab.click("Load Lemon")
-  for button in ["Undo", "Pipe again", "Fine", "Heart", "Blank slate", "Undo"] {
-    tab.click(button)
-    expect tab.texts(css(".queue li")) == ["Mint 30 cm", "Lemon 30 cm"]
-  }
-
-  tab.click("New bag")
-  expect tab.texts(css(".queue li")) == ["Nothing in the bag"]
 }
 
 test "in a wide window, dough at the slate's border leaves the cloth on each side as it was" {

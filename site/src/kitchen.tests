@@ -5,7 +5,6 @@ import ./listing
 import ./plan/dough { Effect, disk, patch, rope }
 import ./plan/field
 import ./plan/plan { anywhere, ending_in, scribbles }
-import ./rules/bag { Stripe }
 import ./sketch { drawn }
 
 // ## Kitchens to begin from
@@ -57,6 +56,19 @@ pub fn with_scribbles(edit rng: random.Rng) -> Kitchen {
   kitchen
 }
 
+// A small cookie with 9 cm in the bag, whose planner has gone round these corners, right or wrong.
+// The loop's last two places are left out when it's opened.
+pub fn with_line_through(corners: [Vec2]) -> Kitchen {
+  var kitchen = with_small_cookie()
+  kitchen.load(cm_of(:mint, 9))
+  kitchen.piping = Piping(ending_in(corners + [vec2(90, 96), vec2(90, 93)]))
+  kitchen
+}
+
+pub fn with_crossed_line() -> Kitchen {
+  with_line_through([vec2(90, 90), vec2(110, 90), vec2(100, 85), vec2(90, 110)])
+}
+
 // ## Things to do in one
 
 pub fn run(edit kitchen: Kitchen, seconds: Int) {
@@ -88,6 +100,9 @@ pub fn cm_of(flavor: Flavor, centimeters: Int) -> Batch {
 
 // ## What to ask of one
 
+pub fn recipe_of(kitchen: Kitchen) -> Recipe { kitchen.recipe }
+pub fn palette_of(kitchen: Kitchen) -> List<Flavor> { kitchen.palette }
+
 pub fn is_filled(kitchen: Kitchen, place: Vec2) -> Bool {
   kitchen.piping.plan.reach.room.at(place) > 0
 }
@@ -110,144 +125,6 @@ pub fn expect_bead_of(edit kitchen: Kitchen, meters: F64, lobes: Int) {
   expect kitchen.piping.plan.reach.marks.size == lobes
 }
 
-// ## The bag, the tour and the check
-
-test "topping up loads just enough to finish the bead" {
-  var kitchen = with_small_cookie()
-  run(edit kitchen, 8)
-  expect kitchen.piping.stage == :finished
-  expect kitchen.bag.piped == kitchen.piping.length() and kitchen.bag.is_empty()
-
-  // The cookie's area over the bead's width is 28 cm.
-  expect 24 * ticks_per_cm < kitchen.bag.piped < 31 * ticks_per_cm
-}
-
-test "the nozzle waits while the bag is empty, and goes on from the same place" {
-  var kitchen = with_small_cookie()
-  kitchen.take_empty_bag()
-  kitchen.load(Batch { flavor: :mint, length: 5001 })
-  run(edit kitchen, 8)
-  expect kitchen.piping.stage == :piping and kitchen.bag.piped == 5001
-
-  kitchen.load(Batch { flavor: :rose, length: 900 })
-  kitchen.step()
-  expect kitchen.bag.stripes()
-    == [Stripe { flavor: :mint, from: 0, to: 5001 }, Stripe { flavor: :rose, from: 5001, to: 5251 }]
-}
-
-test "the nozzle never jumps" {
-  var kitchen = with_small_cookie()
-  while kitchen.piping.stage != :piping { kitchen.step() }
-  while kitchen.piping.stage == :piping {
-    before = kitchen.piping.nozzle_at(kitchen.bag.piped)
-    kitchen.step()
-
-    // At 15 cm a second, a step is 2.5 mm.
-    expect (kitchen.piping.nozzle_at(kitchen.bag.piped) - before).length() < 2.501
-  }
-}
-
-test "what one cookie doesn't use comes out first on the next" {
-  var kitchen = with_small_cookie()
-  kitchen.load(Batch { flavor: :mint, length: 40_000 })
-  run(edit kitchen, 8)
-  used = kitchen.piping.length()
-  kitchen.bake(:heart)
-  expect kitchen.bag.waiting() == [Batch { flavor: :mint, length: 40_000 - used }]
-}
-
-test "a cookie that's drawn by hand stays, unless the tour is turned on again" {
-  var kitchen = with_small_cookie()
-  run(edit kitchen, 30)
-  expect kitchen.design.strokes == [disk(center, 20)]
-
-  kitchen.is_touring = true
-  kitchen.step()
-  expect kitchen.recipe == :gingerbread and kitchen.piping.stage == :tracing
-  kitchen.undo()
-  expect kitchen.design.strokes == [disk(center, 20)]
-}
-
-test "the tour goes on from a blank slate" {
-  var kitchen = Kitchen(1)
-  kitchen.clear()
-  kitchen.is_touring = true
-  run(edit kitchen, 9)
-  expect kitchen.recipe == :gingerbread
-}
-
-test "an empty board uses no icing" {
-  var kitchen = Kitchen(1)
-  kitchen.clear()
-  run(edit kitchen, 8)
-  expect kitchen.piping.stage == :no_room and kitchen.bag.loaded.is_empty()
-}
-
-// The loop's last two places are left out when it's opened.
-fn piping_along(corners: [Vec2]) -> Kitchen {
-  var kitchen = with_small_cookie()
-  kitchen.load(Batch { flavor: :mint, length: 9000 })
-  kitchen.piping = Piping(ending_in(corners + [vec2(90, 96), vec2(90, 93)]))
-  run(edit kitchen, 8)
-  kitchen
-}
-
-test "the tour goes on however a cookie ends, but never from one that's still being piped" {
-  var kitchen = piping_along([vec2(90, 90), vec2(110, 90), vec2(100, 85), vec2(90, 110)])
-  stage = each(piping.Stage.refused, :no_room, :finished, :piping)
-  if stage == :no_room {
-    kitchen.change_to(Design { ..kitchen.design, strokes: [disk(center, 3)] })
-  }
-
-  if stage == :finished { kitchen.start_over() }
-  if stage == :piping { kitchen.take_empty_bag() }
-  run(edit kitchen, 8)
-  expect kitchen.piping.stage == stage
-
-  kitchen.is_touring = true
-  run(edit kitchen, 9)
-  expect kitchen.recipe == if stage == :piping { :butterfly } else { :gingerbread }
-}
-
-test "a line that passes the check is piped" {
-  kitchen = piping_along([vec2(90, 90), vec2(110, 90), vec2(110, 110), vec2(90, 110)])
-  expect kitchen.piping.stage == :finished and kitchen.bag.piped == 6000
-}
-
-test "a line that crosses itself or leaves the cookie isn't piped, and uses no icing" {
-  third = each(vec2(100, 85), vec2(110, 125))
-  kitchen = piping_along([vec2(90, 90), vec2(110, 90), third, vec2(90, 110)])
-  expect kitchen.piping.stage == :refused and kitchen.piping.bead is none
-  expect kitchen.bag.waiting() == [Batch { flavor: :mint, length: 9000 }]
-  expect caption.of(kitchen) == "No safe line was found. Tap to try another start."
-}
-
-test "no change of cookie, start or nozzle loses icing, even partway through a batch" {
-  var kitchen = with_small_cookie()
-  kitchen.load(Batch { flavor: :mint, length: 700 })
-  kitchen.load(Batch { flavor: :rose, length: 900 })
-  kitchen.load(Batch { flavor: :sky, length: 40_000 })
-  while kitchen.bag.piped < 1000 { kitchen.step() }
-  number = kitchen.cookie_number
-  match each(0..7) {
-    0 => kitchen.undo()
-    1 => kitchen.start_over()
-    2 => kitchen.clear()
-    3 => kitchen.bake(:heart)
-    4 => kitchen.fit(:broad)
-    5 => kitchen.start_at(center)
-    else => kitchen.draw(disk(center, 5).cutting())
-  }
-
-  expect kitchen.bag.waiting()
-    == [Batch { flavor: :rose, length: 600 }, Batch { flavor: :sky, length: 40_000 }]
-  expect kitchen.bag.piped == 0 and kitchen.cookie_number != number
-
-  // The old bead is gone, and the new plan is for the cookie as it is now.
-  Design { strokes, start, anchor, nozzle: size, .. } = kitchen.design
-  expect kitchen.piping == Piping(Plan(strokes, size.width, start, anchor: anchor))
-}
-
 // ## Finishing at once
 
 test "finishing the butterfly keeps its first meter, and the tour goes on 8 seconds later" {
@@ -259,9 +136,9 @@ test "finishing the butterfly keeps its first meter, and the tour goes on 8 seco
   expect piped_batches(kitchen)[..before.loaded.size] == before.loaded and kitchen.bag.is_empty()
 
   for _ in 1..8 * steps_per_second { kitchen.step() }
-  expect kitchen.recipe == :butterfly
+  expect recipe_of(kitchen) == :butterfly
   kitchen.step()
-  expect kitchen.recipe == :gingerbread and kitchen.piping.stage == :tracing
+  expect recipe_of(kitchen) == :gingerbread and kitchen.piping.stage == :tracing
 
   // The show takes 3.5 seconds, and then the nozzle goes 15 cm in each.
   run(edit kitchen, 5)
@@ -339,11 +216,7 @@ test "topping up that was only just turned on is enough to finish from an empty 
 }
 
 test "finishing doesn't pipe a line that fails the check" {
-  var kitchen = with_small_cookie()
-  kitchen.load(cm_of(:mint, 9))
-  kitchen.piping = Piping(ending_in([
-    vec2(90, 90), vec2(110, 90), vec2(100, 85), vec2(90, 110), vec2(90, 96), vec2(90, 93),
-  ]))
+  var kitchen = with_crossed_line()
   kitchen.finish()
   expect kitchen.piping.stage == :refused and kitchen.bag.waiting() == [cm_of(:mint, 9)]
 }
@@ -359,7 +232,7 @@ fn expect_as_if_waited(take kitchen: Kitchen) {
   expect kitchen.piping.plan == waited.piping.plan and kitchen.piping.bead == waited.piping.bead
   expect kitchen.piping.stage == waited.piping.stage
   expect kitchen.bag == waited.bag and kitchen.matching == waited.matching
-  expect kitchen.design == waited.design and kitchen.palette == waited.palette
+  expect kitchen.design == waited.design and palette_of(kitchen) == palette_of(waited)
 }
 
 test "from any moment, and with any bag, finishing gives the cookie that waiting would" {

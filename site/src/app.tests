@@ -1,10 +1,10 @@
-import test_tabs { css, open_tab, wait }
+import test_tabs { css, open_tab }
 import ./tests/pixels {
   color_at, colors_at, contrast, is_blue, is_cloth, is_cocoa, is_cookie, is_mostly, is_pale, is_red,
   is_rose, is_slate, is_white, look,
 }
 import ./tests/tabs {
-  caption_of, cover_slate, drag_round, drag_through, has_nothing_to_match, open_kitchen, open_strip,
+  caption_of, cover_slate, drag_through, has_nothing_to_match, open_kitchen, open_strip,
   open_striped_slate, paint_left_wings, saved, skip_ahead, summary_of, tap,
 }
 
@@ -228,135 +228,4 @@ test "hundreds of batches leave every control in reach, and run out with the bea
   expect caption_of(tab) == "One unbroken bead, 17.46 m long."
   expect tab.texts(css(".queue li")) == ["Nothing in the bag"]
   expect saved(tab, "Save list").lines().size == 751
-}
-
-// ## Finishing at once
-
-test "Finish now ices the whole butterfly, and the gingerbread comes 8 seconds later" {
-  set_time_limit(480s)
-  tab = open_kitchen()
-  skip_ahead(tab, 10s)
-  expect caption_of(tab).starts_with("Piped 1.0")
-  tab.click("Finish now")
-  expect caption_of(tab) == "One unbroken bead, 6.58 m long. 2 lobes are out of reach."
-  expect tab.texts(css(".queue li")) == ["Nothing in the bag"]
-  expect tab.is_disabled("Finish now") and tab.is_disabled("Undo")
-
-  look(tab)
-  expect is_rose(color_at(tab, 212.0, 212.8)) and not is_mostly(tab, 104.0, 173.0, is_cookie)
-
-  skip_ahead(tab, 7700ms)
-  expect caption_of(tab).starts_with("One unbroken bead")
-  wait(300ms)
-  expect caption_of(tab).starts_with("Tracing") and not tab.is_disabled("Finish now")
-  skip_ahead(tab, 5s)
-  expect caption_of(tab).starts_with("Piped 0.2")
-}
-
-test "Finish now works at a speed of 0, with any tool, and leaves the spare icing" {
-  set_time_limit(240s)
-  tab = open_tab("/")
-  tab.click("Heart")
-  tab.type("Speed", "0")
-  tab.click("New bag")
-  tab.type("Batch", "200")
-  for flavor in ["Cherry", "Sky", "Mint"] { tab.click("Load {flavor}") }
-  tab.type("Batch", "30")
-  tab.click("Load Lemon")
-  tool = each("Add dough", "Cut holes", "Paint")
-  tab.click(tool)
-  tab.click("Finish now")
-
-  // The panel rounds 12.1 cm up.
-  expect tab.texts(css(".queue li")) == ["Mint 13 cm", "Lemon 30 cm"]
-  expect tab.value("Speed") == "0" and tab.attribute(tool, "aria-pressed") == "true"
-}
-
-test "Finish now stops where the icing does, and goes on once the bag is kept topped up" {
-  set_time_limit(240s)
-  tab = open_kitchen()
-  tab.click("Heart")
-  tab.click("New bag")
-  tab.click("Load Mint")
-  if each(false, true) {
-    tab.click("Finish now")
-    expect caption_of(tab) == "The bag is empty. Load a color to go on."
-    expect not tab.is_checked("Keep it topped up")
-  }
-
-  tab.click("Keep it topped up")
-  tab.click("Finish now")
-  expect caption_of(tab) == "One unbroken bead, 5.88 m long."
-  expect tab.texts(css(".queue li")) == ["Nothing in the bag"]
-    and tab.is_checked("Keep it topped up")
-}
-
-test "Finish now skips the tracing, and changes neither the list nor the drawing" {
-  set_time_limit(960s)
-  tab = open_kitchen()
-  paint_left_wings(tab)
-  skip_ahead(tab, 4s)
-  (list, drawing) = (saved(tab, "Save list"), saved(tab, "Save SVG"))
-  tab.click("New bag to match")
-  wait(300ms)
-  expect caption_of(tab).starts_with("Tracing")
-  tab.click("Finish now")
-  expect summary_of(tab)[0] == "15 batches"
-    and tab.texts(css(".queue li")) == ["Nothing in the bag"]
-  expect saved(tab, "Save list") == list and saved(tab, "Save SVG") == drawing
-
-  // The bag's shadow lies on the right wing until it has left.
-  tab.click("Add dough")
-  skip_ahead(tab, 1500ms)
-  look(tab)
-  expect is_mostly(tab, 104.0, 173.0, is_red) and is_mostly(tab, 196.0, 173.0, is_pale)
-}
-
-test "Finish now is for one bead, and isn't a step of Undo" {
-  set_time_limit(240s)
-  tab = open_kitchen()
-  for button in ["Tour the cookies", "Heart", "Fine", "Finish now"] { tab.click(button) }
-  expect caption_of(tab) == "One unbroken bead, 7.56 m long."
-
-  (button, nozzle) = each(("Undo", "Medium"), ("Pipe again", "Fine"))
-  tab.click(button)
-  wait(500ms)
-  expect tab.attribute(nozzle, "aria-pressed") == "true"
-  expect caption_of(tab).starts_with("Tracing") and not tab.is_disabled("Finish now")
-}
-
-test "Finish now is disabled until there's a shape with room for a bead" {
-  set_time_limit(240s)
-  tab = open_kitchen()
-  tab.click("Blank slate")
-  expect tab.is_disabled("Finish now")
-
-  drag_round(tab, 40.0, 40.0, 2.0)
-  tab.pointer_up()
-  expect caption_of(tab).starts_with("This is too narrow") and tab.is_disabled("Finish now")
-
-  drag_round(tab, 150.0, 115.0, 50.0)
-  tab.pointer_up()
-  expect not tab.is_disabled("Finish now")
-}
-
-test "Finish now pipes hundreds of batches" {
-  set_time_limit(960s)
-  tab = open_striped_slate()
-  tab.click("New bag to match")
-  tab.click("Finish now")
-  expect caption_of(tab) == "One unbroken bead, 17.46 m long."
-  expect summary_of(tab)[0] == "751 batches"
-    and tab.texts(css(".queue li")) == ["Nothing in the bag"]
-}
-
-test "Finish now shares a line with Pipe again, even on a narrow phone" {
-  set_time_limit(240s)
-  tab = open_tab("/")
-  tab.resize(each(940, 320), 640)
-  (finish, again) = (tab.bounding_box("Finish now"), tab.bounding_box("Pipe again"))
-  row = tab.bounding_box(css(".piping"))
-  expect finish.y == again.y and row.height == tab.bounding_box("Undo").height
-  expect again.x + again.width < row.x + row.width + 0.1
-  expect not tab.overflows_horizontally(css("aside"))
 }

@@ -1,7 +1,6 @@
+// Helpers for the tests in tests/, which has a file for each rule.
 import math { tau }
 import shading { direction }
-import ./caption
-import ./listing
 import ./plan/dough { Effect, disk, patch, rope }
 import ./plan/field
 import ./plan/plan { anywhere, ending_in, scribbles }
@@ -123,138 +122,4 @@ pub fn expect_bead_of(edit kitchen: Kitchen, meters: F64, lobes: Int) {
   kitchen.finish()
   expect (F64(kitchen.piping.length()) / 100_000.0 - meters).abs() <= 0.05
   expect kitchen.piping.plan.reach.marks.size == lobes
-}
-
-// ## Finishing at once
-
-test "finishing the butterfly keeps its first meter, and the tour goes on 8 seconds later" {
-  var kitchen = Kitchen(1)
-  while kitchen.bag.piped < 100 * ticks_per_cm { kitchen.step() }
-  before = copy kitchen.bag
-  kitchen.finish()
-  expect caption.of(kitchen) == "One unbroken bead, 6.58 m long. 2 lobes are out of reach."
-  expect piped_batches(kitchen)[..before.loaded.size] == before.loaded and kitchen.bag.is_empty()
-
-  for _ in 1..8 * steps_per_second { kitchen.step() }
-  expect recipe_of(kitchen) == :butterfly
-  kitchen.step()
-  expect recipe_of(kitchen) == :gingerbread and kitchen.piping.stage == :tracing
-
-  // The show takes 3.5 seconds, and then the nozzle goes 15 cm in each.
-  run(edit kitchen, 5)
-  expect kitchen.bag.piped == 22_500
-}
-
-test "finishing works at a speed of 0, and leaves the spare icing in the bag" {
-  var kitchen = Kitchen(1)
-  kitchen.bake(:heart)
-  kitchen.speed = 0
-  kitchen.take_empty_bag()
-  for flavor in [Flavor.cherry, :sky, :mint] { kitchen.load(cm_of(flavor, 200)) }
-  kitchen.load(cm_of(:lemon, 30))
-  kitchen.finish()
-  expect piped_batches(kitchen).map(listing.label)
-    == ["Cherry 200.0 cm", "Sky 200.0 cm", "Mint 187.9 cm"]
-  expect kitchen.bag.waiting().map(listing.label) == ["Mint 12.1 cm", "Lemon 30.0 cm"]
-  expect kitchen.speed == 0
-}
-
-test "finishing tops up behind what was loaded by hand" {
-  var kitchen = Kitchen(1)
-  kitchen.bake(:heart)
-  kitchen.take_empty_bag()
-  kitchen.load(cm_of(:mint, 30))
-  kitchen.tops_up = true
-  kitchen.finish()
-  expect caption.of(kitchen) == "One unbroken bead, 5.88 m long."
-  expect piped_batches(kitchen)[0] == cm_of(:mint, 30)
-    and kitchen.bag.is_empty()
-    and kitchen.tops_up
-}
-
-test "a bag to match can be finished while the contours are being traced" {
-  set_time_limit(120s)
-  (painted, count) = if each(true, false) {
-    (with_cherry_wings(), 15)
-  } else {
-    (with_striped_slate(), 751)
-  }
-
-  var kitchen = copy painted
-  kitchen.take_matching_bag()
-  kitchen.step()
-  expect kitchen.piping.stage == :tracing
-  kitchen.finish()
-  expect kitchen.piping.stage == :finished and kitchen.bag.is_empty()
-  expect piped_batches(kitchen).size == count and piped_batches(kitchen) == painted.matching.batches
-  expect kitchen.piping.bead == painted.piping.bead and kitchen.matching == painted.matching
-}
-
-test "with too little icing, finishing pipes what there is, and the rest goes at the usual pace" {
-  var kitchen = with_small_cookie()
-  kitchen.take_empty_bag()
-  loaded = each(0, 5)
-  if loaded > 0 { kitchen.load(cm_of(:mint, loaded)) }
-  kitchen.finish()
-  expect caption.of(kitchen) == "The bag is empty. Load a color to go on."
-  expect kitchen.bag.piped == loaded * ticks_per_cm
-
-  if each(true, false) { kitchen.load(cm_of(:rose, 50)) } else { kitchen.tops_up = true }
-  run(edit kitchen, 1)
-  expect kitchen.piping.stage == :piping
-  kitchen.finish()
-  expect kitchen.piping.stage == :finished
-}
-
-test "topping up that was only just turned on is enough to finish from an empty bag" {
-  var kitchen = with_small_cookie()
-  kitchen.take_empty_bag()
-  await_bead(edit kitchen)
-  kitchen.tops_up = true
-  kitchen.finish()
-  expect kitchen.piping.stage == :finished and kitchen.bag.is_empty()
-}
-
-test "finishing doesn't pipe a line that fails the check" {
-  var kitchen = with_crossed_line()
-  kitchen.finish()
-  expect kitchen.piping.stage == :refused and kitchen.bag.waiting() == [cm_of(:mint, 9)]
-}
-
-fn expect_as_if_waited(take kitchen: Kitchen) {
-  var waited = copy kitchen
-  while not waited.piping.is_over() and (waited.tops_up or not waited.bag.is_empty()) {
-    waited.step()
-  }
-
-  await_bead(edit waited)
-  kitchen.finish()
-  expect kitchen.piping.plan == waited.piping.plan and kitchen.piping.bead == waited.piping.bead
-  expect kitchen.piping.stage == waited.piping.stage
-  expect kitchen.bag == waited.bag and kitchen.matching == waited.matching
-  expect kitchen.design == waited.design and palette_of(kitchen) == palette_of(waited)
-}
-
-test "from any moment, and with any bag, finishing gives the cookie that waiting would" {
-  set_time_limit(120s)
-  var kitchen = with_wedge()
-  kitchen.paint(left_of(150, :cherry))
-  kitchen.tops_up = each(true, false)
-  for centimeters in each<List<Int>>([], [5], [2, 2, 2, 2, 2], [9, 200, 30]) {
-    kitchen.load(cm_of(Flavor.all[kitchen.bag.loaded.size], centimeters))
-  }
-
-  // These are the first and last steps of each stage, and both steps of a round of easing.
-  for _ in 0..each(0, 59, 60, 129, 130, 131, 132, 209, 210, 240, 400) { kitchen.step() }
-  expect_as_if_waited(kitchen)
-}
-
-test "on each ready-made cookie, finishing gives the cookie that waiting would" {
-  set_time_limit(120s)
-  recipe = each(Recipe.all)
-  var kitchen = Kitchen(Int(recipe))
-  kitchen.bake(recipe)
-  kitchen.fit(Nozzle.all[Int(recipe) % 3])
-  for _ in 0..Int(recipe) * 45 { kitchen.step() }
-  expect_as_if_waited(kitchen)
 }

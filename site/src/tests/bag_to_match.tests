@@ -1,71 +1,33 @@
+// A bag to match gives each place its paint, and runs out at the bead's end. paint.tests has where
+// the bead meets the paint, and rules/stretches.tests has the 5 mm rule.
 import random
 import shading { Vec2, srgb, vec2 }
-import ./draw/bands
-import ./kitchen {
+import test_tabs { css }
+import ../draw/bands
+import ../kitchen {
   Kitchen, await_bead, center, in_mm, left_of, piped_batches, run, with_cherry_wings,
   with_small_cookie, with_striped_slate,
 }
-import ./nozzle { Nozzle }
-import ./paint { any_coat, dab, walk }
-import ./plan/dough { disk }
-import ./plan/survey
-import ./recipes { Recipe }
-import ./rules/bag { Flavor }
-import ./rules/stretches { runs_in }
+import ../nozzle { Nozzle }
+import ../paint { Coat, any_coat, walk }
+import ../plan/bead { Bead }
+import ../plan/dough { disk }
+import ../plan/survey
+import ../recipes { Recipe }
+import ../rules/bag { Batch, Flavor }
+import ../rules/stretches { runs_in }
+import ./pixels { is_mostly, is_pale, is_red, look }
+import ./tabs {
+  caption_of, has_nothing_to_match, open_kitchen, open_striped_slate, paint_left_wings, saved,
+  skip_ahead, summary_of,
+}
+
+// ## The batches
 
 test "the butterfly's left wings take 15 batches" {
   lengths = [735, 298, 29, 229, 879, 747, 40, 225, 433, 304, 31, 576, 672, 464, 920]
   expect in_mm(with_cherry_wings().matching.batches)
     == List.filled_by(15, i => (if i % 2 == 0 { Flavor.vanilla } else { :cherry }, lengths[i]))
-}
-
-test "a dab on a marked lobe counts for nothing, and the piping carries on through it and Undo" {
-  var kitchen = Kitchen(1)
-  run(edit kitchen, 25)
-  var unpainted = copy kitchen
-  kitchen.paint(Coat { stroke: dab(vec2(173, 22)), flavor: :sky })
-  expect in_mm(kitchen.matching.batches) == [(:vanilla, 6581)]
-  for is_undone in [false, true] {
-    if is_undone { kitchen.undo() }
-    run(edit kitchen, 1)
-    run(edit unpainted, 1)
-    expect kitchen.piping == unpainted.piping and kitchen.bag == unpainted.bag
-  }
-
-  expect kitchen.design == unpainted.design and kitchen.matching.batches.is_empty()
-}
-
-test "paint outlasts a new nozzle but not a new cookie, and Undo takes each step back in turn" {
-  set_time_limit(120s)
-  var kitchen = Kitchen(1)
-  kitchen.bake(:heart)
-  await_bead(edit kitchen)
-  kitchen.paint(left_of(300, :cherry))
-  kitchen.paint(left_of(300, :rose))
-  expect in_mm(kitchen.matching.batches) == [(:rose, 5879)]
-
-  kitchen.fit(:fine)
-  expect kitchen.matching.batches.is_empty()
-  await_bead(edit kitchen)
-  expect in_mm(kitchen.matching.batches) == [(:rose, 7564)]
-
-  kitchen.undo()
-  kitchen.undo()
-  await_bead(edit kitchen)
-  expect in_mm(kitchen.matching.batches) == [(:cherry, 5879)]
-
-  match each(0..3) {
-    0 => kitchen.bake(:butterfly)
-    1 => kitchen.bake(:heart)
-    else => kitchen.clear()
-  }
-
-  await_bead(edit kitchen)
-  expect kitchen.design.painting.is_empty() and kitchen.matching.batches.is_empty()
-  kitchen.undo()
-  expect kitchen.piping.stage == :tracing
-  await_bead(edit kitchen)
-  expect in_mm(kitchen.matching.batches) == [(:cherry, 5879)]
 }
 
 test "a sliver of Vanilla paint joins the unpainted stretch beside it" {
@@ -76,10 +38,6 @@ test "a sliver of Vanilla paint joins the unpainted stretch beside it" {
   kitchen.paint(left_of(150, :vanilla))
   kitchen.paint(left_of(147, :mint))
   expect before.size > 4 and kitchen.matching.batches == before
-}
-
-test "painting ends the tour, which would sweep the paint away" {
-  expect not with_cherry_wings().is_touring
 }
 
 // ## A bag to match
@@ -235,4 +193,52 @@ test "whatever is done or undone, the batches are for the present painting and b
       expect kitchen.matching.batches.is_empty()
     }
   }
+}
+
+// ## On the page
+
+test "painted wings are counted, saved, loaded and piped" with test_tabs {
+  set_time_limit(960s)
+  tab = open_kitchen()
+  paint_left_wings(tab)
+  expect has_nothing_to_match(tab) and summary_of(tab) == [""]
+  skip_ahead(tab, 4s)
+  expect summary_of(tab) == ["15 batches", "Vanilla 373.9 cm", "Cherry 284.2 cm"]
+  (list, drawing) = (saved(tab, "Save list"), saved(tab, "Save SVG"))
+  expect list.lines().size == 15 and list.lines()[1] == "2. Cherry 29.8 cm"
+  expect drawing.lines().count(line => line.contains(`stroke="#fff3dc"`)) == 8
+  expect drawing.lines().count(line => line.contains(`stroke="#e0233f"`)) == 7
+
+  tab.click("Add dough")
+  tab.click("Load Mint")
+  tab.click("New bag to match")
+  tab.type("Batch", "10")
+  tab.click("Load Sky")
+  tab.type("Speed", "80")
+  skip_ahead(tab, 14s)
+  look(tab)
+  expect caption_of(tab) == "One unbroken bead, 6.58 m long. 2 lobes are out of reach."
+  expect tab.texts(css(".queue li")) == ["Sky 10 cm"]
+  expect is_mostly(tab, 104.0, 173.0, is_red) and is_mostly(tab, 196.0, 173.0, is_pale)
+  expect saved(tab, "Save list") == list and saved(tab, "Save SVG") == drawing
+}
+
+test "hundreds of batches leave every control in reach, and run out with the bead" with test_tabs {
+  set_time_limit(960s)
+  tab = open_striped_slate()
+  expect summary_of(tab)[0] == "751 batches"
+  (panel_box, last_box) =
+    (tab.bounding_box(css("aside")), tab.bounding_box(css("aside > :last-child")))
+  tab.click("New bag to match")
+  rows = tab.texts(css(".queue li"))
+  expect rows.size == 41 and rows[40] == "and 711 more"
+  expect tab.bounding_box(css("aside")) == panel_box
+    and not tab.overflows_horizontally(css("aside"))
+  expect tab.bounding_box(css("aside > :last-child")) == last_box
+
+  tab.type("Speed", "80")
+  skip_ahead(tab, 27s)
+  expect caption_of(tab) == "One unbroken bead, 17.46 m long."
+  expect tab.texts(css(".queue li")) == ["Nothing in the bag"]
+  expect saved(tab, "Save list").lines().size == 751
 }

@@ -8,7 +8,9 @@ import ../paint { Coat }
 import ../rules/bag { Flavor }
 import ../sketch { drawn }
 import ./pixels { color_at, is_cookie, is_slate, look }
-import ./tabs { caption_of, drag_round, drag_through, finished_caption, open_kitchen }
+import ./tabs {
+  caption_of, drag_round, drag_through, finished_caption, open_kitchen, put_finger, slide_finger,
+}
 
 test "an oval is solid however far past its start it's drawn" {
   set_time_limit(120s)
@@ -67,4 +69,34 @@ test "the caption has an oval that ran on as solid" with test_tabs {
   }))
 
   expect finished_caption(tab) == "One unbroken bead, 3.41 m long."
+}
+
+test "a slide of 3.5 mm is a tap, and one of 4.5 mm is a drag" with test_tabs {
+  set_time_limit(240s)
+  tab = open_kitchen()
+  tab.click("Blank slate")
+  drag_through(tab, [(100.0, 100.0), (103.5, 100.0)])
+  expect caption_of(tab) == "Draw a shape on the slate."
+  drag_through(tab, [(100.0, 100.0), (104.5, 100.0)])
+  expect finished_caption(tab) == "One unbroken bead, 0.07 m long."
+}
+
+test "an interrupted touch draws nothing, and nor does a second finger" with test_tabs {
+  set_time_limit(240s)
+  tab = open_kitchen(has_touch_screen: true)
+  tab.click("Blank slate")
+  put_finger(tab, 1, 50.0, 60.0)
+  slide_finger(tab, 1, 150.0, 60.0)
+  tab.cancel_touch()
+  expect caption_of(tab) == "Draw a shape on the slate."
+
+  put_finger(tab, 1, 150.0, 150.0)
+  put_finger(tab, 2, 50.0, 40.0)
+  slide_finger(tab, 2, 250.0, 40.0)
+  tab.finger_up(finger: 2)
+  expect caption_of(tab) == "Draw a shape on the slate."
+
+  slide_finger(tab, 1, 250.0, 150.0)
+  tab.finger_up(finger: 1)
+  expect finished_caption(tab) == "One unbroken bead, 0.45 m long."
 }

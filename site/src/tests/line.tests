@@ -5,7 +5,7 @@ import test_tabs
 import ../caption
 import ../kitchen { run, with_line_through, with_small_cookie }
 import ../rules/bag { Batch }
-import ./tabs { open_strip, skip_ahead }
+import ./tabs { distance, only_path, open_strip, skip_ahead }
 
 test "a line that passes the check is piped" {
   var kitchen = with_line_through([vec2(90, 90), vec2(110, 90), vec2(110, 110), vec2(90, 110)])
@@ -43,14 +43,8 @@ test "the saved drawing is one path, in millimeters, from the start to the end" 
   skip_ahead(tab, 4s)
   tab.click("Save SVG")
   [file] = tab.downloads() else panic("expected one file")
-  drawing = file.text()
-  expect file.name == "bead.svg" and drawing.contains(`width="300mm" height="230mm"`)
-  [_, points] = drawing.split_text(`points="`).list() else panic("expected one path")
-  path = points.cut('"').0.split(' ').list().map(pair => {
-    [x, y] = pair.split(',').list().filter_map(part => part.to_float()) else panic("no point")
-    (x, y)
-  })
-
+  expect file.name == "bead.svg" and file.text().contains(`width="300mm" height="230mm"`)
+  path = only_path(file.text())
   (first, last) = (path[0], path[path.size - 1])
   expect (first.0 - 230.0).abs() < 1.5 and (first.1 - 144.75).abs() < 0.5
 
@@ -59,5 +53,3 @@ test "the saved drawing is one path, in millimeters, from the start to the end" 
   length = List.filled_by(path.size - 1, i => distance(path[i], path[i + 1])).sum()
   expect 505.0 < length < 515.0 and (distance(first, last) - 6.5).abs() < 0.5
 }
-
-fn distance(from: (F64, F64), to: (F64, F64)) -> F64 { (to.0 - from.0).hypot(to.1 - from.1) }

@@ -12,7 +12,8 @@ import ../plan/field
 import ../plan/plan { Plan, anywhere }
 import ./pixels { color_at, is_red, look }
 import ./tabs {
-  caption_of, drag_round, drag_through, finished_caption, open_kitchen, skip_ahead, tap,
+  caption_of, drag_round, drag_through, expect_bead, finished_caption, open_kitchen, skip_ahead,
+  tap,
 }
 
 // ## Until the cookie is tapped
@@ -291,4 +292,27 @@ test "the caption tells of the largest piece until a tap, and of the tapped one 
   expect finished_caption(tab).starts_with("One unbroken bead, 0.46 m long.")
   tab.click("Broad")
   expect finished_caption(tab).starts_with("One unbroken bead, 0.31 m long.")
+}
+
+test "a click on the cloth is a tap, and moves the start" with test_tabs {
+  set_time_limit(480s)
+  tab = open_kitchen()
+  expect_bead(tab, "6.58", (150.8, 191.8))
+  tap(tab, -6.0, 100.0)
+  expect caption_of(tab) == "Tracing 30 contours…"
+  expect_bead(tab, "6.56", (23.0, 86.9))
+}
+
+test "a tap on an empty slate chooses no piece, but the bead starts toward it" with test_tabs {
+  set_time_limit(240s)
+  tab = open_kitchen()
+  tab.click("Paint")
+  tab.click("Blank slate")
+  expect tab.attribute("Add dough", "aria-pressed") == "true"
+
+  tap(tab, 60.0, 60.0)
+  drag_through(tab, [(50.0, 60.0), (70.0, 60.0)])
+  drag_through(tab, [(150.0, 150.0), (250.0, 150.0)])
+  expect_bead(tab, "0.45", (144.2, 146.8))
+  expect caption_of(tab).ends_with(" 1 lobe is out of reach.")
 }

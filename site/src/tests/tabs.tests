@@ -4,8 +4,9 @@ import test_tabs { BrowserTab, css, open_blank_tab, wait }
 // ## Pages to begin from
 
 // The software GPU is slow, so it only draws when a test is about to look.
-pub fn open_kitchen() -> BrowserTab {
+pub fn open_kitchen(has_touch_screen: Bool = false) -> BrowserTab {
   tab = open_blank_tab()
+  if has_touch_screen { tab.add_touch_screen() }
   tab.add_gpu()
   tab.resize(940, 500)
   tab.visit("/")
@@ -73,6 +74,16 @@ pub fn drag_through(tab: BrowserTab, places: [(F64, F64)]) {
   tab.pointer_up()
 }
 
+pub fn put_finger(tab: BrowserTab, finger: Int, x: F64, y: F64) {
+  (across, down) = on_canvas(tab, x, y)
+  tab.finger_down(css("canvas"), across, down, finger: finger)
+}
+
+pub fn slide_finger(tab: BrowserTab, finger: Int, x: F64, y: F64) {
+  (across, down) = on_canvas(tab, x, y)
+  tab.finger_move(css("canvas"), across, down, finger: finger)
+}
+
 // Drags most of the way round a circle, and leaves the pointer down.
 pub fn drag_round(tab: BrowserTab, x: F64, y: F64, radius: F64) {
   point_at(tab, x + radius, y)
@@ -117,4 +128,20 @@ pub fn has_nothing_to_match(tab: BrowserTab) -> Bool {
 pub fn saved(tab: BrowserTab, button: Str) -> Text {
   tab.click(button)
   (tab.downloads().last() else panic("expected a file")).text()
+}
+
+pub fn only_path(drawing: Str) -> List<(F64, F64)> {
+  [_, points] = drawing.split_text(`points="`).list() else panic("expected one path")
+  points.cut('"').0.split(' ').list().map(pair => {
+    [x, y] = pair.split(',').list().filter_map(part => part.to_float()) else panic("no point")
+    (x, y)
+  })
+}
+
+pub fn distance(from: (F64, F64), to: (F64, F64)) -> F64 { (to.0 - from.0).hypot(to.1 - from.1) }
+
+// Finishes an unpainted bead, and checks its caption and the saved line's first point.
+pub fn expect_bead(tab: BrowserTab, meters: Str, start: (F64, F64)) {
+  expect finished_caption(tab).starts_with("One unbroken bead, {meters} m long.")
+  expect distance(only_path(saved(tab, "Save SVG"))[0], start) < 1.0
 }

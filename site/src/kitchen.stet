@@ -8,8 +8,9 @@ import ./nozzle { Nozzle }
 import ./paint { Coat }
 import ./piping { Piping, steps_per_second }
 import ./plan/dough { Stroke }
-import ./plan/piece { Anchor }
+import ./plan/piece { Anchor, Pieces }
 import ./plan/plan { Plan }
+import ./plan/rim
 import ./recipes { Recipe }
 import ./rules/bag { Bag, Batch, Flavor, total }
 import ./rules/segment { ticks_per_mm }
@@ -83,7 +84,8 @@ pub fn Kitchen.new(seed: Int) -> Kitchen {
   Kitchen { piping: Piping(design.plan()), design, recipe, palette, rng }
 }
 
-fn Design.plan(self) -> Plan { Plan(@strokes, @nozzle.width, @start, anchor: @anchor) }
+fn Design.pieces(self) -> Pieces { Pieces(rim.depths(@strokes), @nozzle.width) }
+fn Design.plan(self) -> Plan { Plan(@pieces(), @start, @anchor) }
 
 pub fn Kitchen.step(edit self) {
   @advance(@ticks_per_step())
@@ -220,9 +222,10 @@ pub fn Kitchen.clear(edit self) {
 
 // The anchor moves with the tapped piece.
 fn Kitchen.reshape(edit self, take design: Design) {
-  layout = @piping.plan.reshaped(design.strokes, design.nozzle.width)
+  pieces = design.pieces()
+  if design.anchor is some(tapped) { design.anchor = pieces.follow(tapped, @piping.plan.pieces()) }
   @history.record(@design)
-  @start_on(Design { ..design, anchor: layout.anchor }, layout)
+  @start_on(design, Plan(pieces, design.start, design.anchor))
 }
 
 fn Kitchen.change_to(edit self, take design: Design) {

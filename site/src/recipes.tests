@@ -1,6 +1,6 @@
 import ./kitchen { Kitchen }
 import ./nozzle { Nozzle }
-import ./plan/plan { Plan, fault }
+import ./plan/plan { fault, plan_for }
 import ./plan/survey { Survey }
 
 test "every recipe can be piped with every nozzle" {
@@ -21,7 +21,7 @@ test "a broader nozzle strands more of the lollipops" {
   strokes = Recipe.lollipops.strokes(edit rng)
 
   // The first four necks are 5.2, 8.1, 11 and 13.9 mm wide.
-  expect Nozzle.all.map(size => Plan(strokes, size.width, board_size / 2).reach.marks.size)
+  expect Nozzle.all.map(size => plan_for(strokes, size.width, board_size / 2).reach.marks.size)
     == [1, 2, 3]
 }
 

@@ -1,10 +1,11 @@
 import shading { transparent, white }
 import ../plan/dough { patch }
+import ../plan/plan { plan_for }
 
 // How bright a white ground is at each of these places, with this block of dough on the slate.
 fn lights(low: Vec2, high: Vec2, places: [Vec2]) -> List<F32> {
   block = patch([low, vec2(high.x, low.y), high, vec2(low.x, high.y)], 2)
-  samples = samples_of(Plan([block], 6.5, low))
+  samples = samples_of(plan_for([block], 6.5, low))
   places.map(place => laid_over(white, samples, transparent, place, 0.5).g)
 }
 

@@ -71,38 +71,24 @@ pub fn Field.shape(self) -> Shape {
   Shape { squares: @values.map(value => value > square_reach) }
 }
 
-// Marks the seeds, and every cell that can be reached from them through open cells.
-pub fn flood(take seeds: List<Int>, is_open: fn(Int) -> Bool) -> List<Bool> {
-  var is_reached = List.filled(cell_count, false)
-  for cell in seeds { is_reached[cell] = true }
-  while seeds.pop() is some(cell) {
-    if is_on_border(cell) { continue }
-    for offset in neighbor_offsets {
-      if not is_reached[cell + offset] and is_open(cell + offset) {
-        is_reached[cell + offset] = true
-        seeds.push(cell + offset)
-      }
-    }
-  }
+// What a flood reached, both as a list with the fewest steps first, and as a flag for every cell.
+pub data Flood { cells: List<Int>, is_reached: List<Bool> }
 
-  is_reached
-}
-
-// Lists this cell and those that can be reached from it through open cells, fewest steps first.
-pub fn walk(first: Int, is_open: fn(Int) -> Bool) -> List<Int> {
-  var cells: List<Int> = [first], is_listed = List.filled(cell_count, false), done = 0
-  is_listed[first] = true
+// Reaches the seeds, and every cell that they lead to through open cells.
+pub fn flood(take seeds: List<Int>, is_open: fn(Int) -> Bool) -> Flood {
+  var cells = seeds, is_reached = List.filled(cell_count, false), done = 0
+  for cell in cells { is_reached[cell] = true }
   while done < cells.size {
     cell = cells[done]
     done += 1
     if is_on_border(cell) { continue }
     for offset in neighbor_offsets {
-      if not is_listed[cell + offset] and is_open(cell + offset) {
-        is_listed[cell + offset] = true
+      if not is_reached[cell + offset] and is_open(cell + offset) {
+        is_reached[cell + offset] = true
         cells.push(cell + offset)
       }
     }
   }
 
-  cells
+  Flood { cells, is_reached }
 }

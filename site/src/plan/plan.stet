@@ -4,12 +4,10 @@ import ../rules/route { Route }
 import ./bead { Bead, to_point }
 import ./clearing
 import ./curve
-import ./dough { Stroke }
 import ./field { Field }
 import ./piece { Anchor, Pieces }
 import ./reach { Reach, steps_per_width }
 import ./relax
-import ./rim
 import ./splice { Joint }
 
 pub const easing_rounds = 40
@@ -17,11 +15,10 @@ pub const easing_rounds = 40
 // Most of the gaps that splicing leaves have closed by themselves before this round.
 const first_narrowing_round = 20
 
-// The `anchor` says which piece is filled, and the bead begins as near the `start` as that allows.
+// The bead begins as near the `start` as the filled piece allows.
 pub type Plan {
   pub readonly width: F32,
   pub readonly start: Vec2,
-  pub readonly anchor: Anchor?,
   pub readonly depths: Field,
   pub readonly reach: Reach,
   pub readonly rings: List<List<Vec2>>,
@@ -30,22 +27,13 @@ pub type Plan {
   pub readonly rounds: Int = 0,
 }
 
-pub fn Plan.new(strokes: [Stroke], width: F32, start: Vec2, anchor: Anchor? = none) -> Plan {
-  laid_out(rim.depths(strokes), width, start, anchor)
-}
-
-// The plan for the same cookie after one change of dough or nozzle, which keeps to a tapped piece.
-pub fn Plan.reshaped(self, strokes: [Stroke], width: F32) -> Plan {
-  depths = rim.depths(strokes)
-  tapped = @anchor else return laid_out(depths, width, @start, none)
-  laid_out(depths, width, @start, Pieces(depths, width).follow(tapped, Pieces(@depths, @width)))
-}
-
-fn laid_out(take depths: Field, width: F32, start: Vec2, anchor: Anchor?) -> Plan {
-  reachable = Reach(depths, width, Pieces(depths, width).coin_place(anchor, start))
+// The `anchor` has hold of the tapped piece, if there is one.
+pub fn Plan.new(pieces: Pieces, start: Vec2, anchor: Anchor?) -> Plan {
+  width = pieces.width
+  reachable = Reach(pieces, pieces.filled(anchor, start))
   rings = reachable.rings(width)
   splice.Spliced { line, joints } = splice.spliced(rings, width, start)
-  Plan { width, start, anchor, depths, reach: reachable, rings, joints, line }
+  Plan { width, start, depths: pieces.depths, reach: reachable, rings, joints, line }
 }
 
 // The rounds are taken one at a time, so that they can be watched.
@@ -70,9 +58,9 @@ pub fn Plan.lobes(self) -> List<Int> {
   lobes
 }
 
-pub fn Plan.anchor_for(self, tap: Vec2) -> Anchor? {
-  Pieces(@depths, @width).tapped(tap, @reach.stranded)
-}
+pub fn Plan.pieces(self) -> Pieces { Pieces(@depths, @width) }
+
+pub fn Plan.anchor_for(self, tap: Vec2) -> Anchor? { @pieces().tapped(tap, @reach.stranded) }
 
 // Where the bead would begin, if the line were eased no more.
 pub fn Plan.first_place(self) -> Vec2 {

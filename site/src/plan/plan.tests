@@ -1,9 +1,10 @@
 import random
 import shading { direction, vec2 }
 import ../nozzle { Nozzle }
-import ./dough { disk, patch, rope }
+import ./dough { Stroke, disk, patch, rope }
 import ./field
 import ./nearby { Nearby }
+import ./rim
 import ./survey { Survey }
 
 // Strokes of every kind, thrown down anyhow, which leave slivers, specks, cusps and tight necks.
@@ -27,10 +28,14 @@ pub fn anywhere(edit rng: random.Rng) -> Vec2 {
   vec2(F32(rng.float()), F32(rng.float())) * field.board_size
 }
 
+pub fn plan_for(strokes: [Stroke], width: F32, start: Vec2, anchor: Anchor? = none) -> Plan {
+  Plan(Pieces(rim.depths(strokes), width), start, anchor)
+}
+
 // This fills the piece that's nearest the start, which the survey can find for itself.
 pub fn eased(strokes: [Stroke], width: F32, start: Vec2) -> Plan {
-  depths = rim.depths(strokes)
-  var plan = laid_out(depths, width, start, Pieces(depths, width).nearest(start))
+  pieces = Pieces(rim.depths(strokes), width)
+  var plan = Plan(pieces, start, pieces.nearest(start))
   for _ in 0..easing_rounds { plan.ease() }
   plan
 }
@@ -166,7 +171,7 @@ test "no spot is left bare between holes that are several passes apart" {
 test "the rings in each end of a dumbbell make a lobe of their own" {
   (left, right) = (vec2(80, 100), vec2(200, 101))
   strokes = [disk(left, 17), disk(right, 17), rope([left, right], 6, 6)]
-  expect Plan(strokes, 5, vec2(0, 100)).lobes().sorted() == [0, 1, 1, 2, 2]
+  expect plan_for(strokes, 5, vec2(0, 100)).lobes().sorted() == [0, 1, 1, 2, 2]
 }
 
 test "each nozzle's bead goes through a neck and back, or else leaves the far lobe empty" {
@@ -213,12 +218,12 @@ test "a speck of dough is either piped or marked, wherever it lies" {
 
 // A plan for a small round cookie that has been eased into this loop, as a faulty planner might.
 pub fn ending_in(line: [Vec2]) -> Plan {
-  Plan { ..Plan([disk(vec2(100, 100), 20)], 4.5, line[0]), line, rounds: easing_rounds }
+  Plan { ..plan_for([disk(vec2(100, 100), 20)], 4.5, line[0]), line, rounds: easing_rounds }
 }
 
 test "the check refuses a line that crosses a thin crack" {
   strokes = [F32(79.85), 120.15].map(x => rope([vec2(x, 80), vec2(x, 120)], 20, 20))
-  plan = Plan(strokes, 4.5, vec2(90, 90))
+  plan = plan_for(strokes, 4.5, vec2(90, 90))
   right = F32(each(95, 110))
   line = [
     vec2(90, 90),

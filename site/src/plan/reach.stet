@@ -1,19 +1,19 @@
-// Which part of the dough the bead can get into and back out of. Two passes side by side are as
-// wide as a coin whose radius is the bead's width, so that's wherever such a coin can slide from
-// the start.
+// Which part of the dough the bead can get into and back out of, and which lobes that leaves. The
+// bead goes wherever the coin sweeps as it slides about in the filled piece.
 import shading { Vec2 }
-import ../rules/shape { columns }
 import ./contours
 import ./curve
-import ./field { Field, cells_where, center_of, flood, nearest_cell }
+import ./field { Field, cells_where, center_of, flood }
+import ./piece { Pieces }
 
 // `room` is how far each cell is inside the part that the coin sweeps. `stranded` has the cells of
 // the lobes that it can't get to, and `marks` has a place in each of those lobes.
 pub data Reach { room: Field, stranded: List<Bool>, marks: List<Vec2> }
 
-pub fn Reach.new(depths: Field, width: F32, start: Vec2) -> Reach {
-  centers = coin_centers(with_peaks(depths), width, start)
-  var room = contours.distances(centers, width, field.board_size.y)
+// `filled` has the cells that the coin's center can slide to.
+pub fn Reach.new(pieces: Pieces, filled: [Int]) -> Reach {
+  (depths, width) = (pieces.depths, pieces.width)
+  var room = contours.distances(pieces.peaks_with_only(filled), width, field.board_size.y)
 
   // A cell stands in for a peak that's beside it, so a coin there may stick out of the dough.
   for cell, depth in depths.values { room.values[cell] = min(room.values[cell] + width, depth) }
@@ -23,7 +23,7 @@ pub fn Reach.new(depths: Field, width: F32, start: Vec2) -> Reach {
   // sign.
   missed = cells_where(cell => depths.values[cell] > 0 and is_missed(depths, room, cell))
   lobe_cells = missed.filter(cell => room.values[cell] < -width or depths.values[cell] > width)
-  stranded = flood(lobe_cells, cell => is_missed(depths, room, cell))
+  stranded = flood(lobe_cells, cell => is_missed(depths, room, cell)).is_reached
   Reach { room, stranded, marks: deepest_places(stranded, depths) }
 }
 
@@ -31,43 +31,12 @@ fn is_missed(depths: Field, room: Field, cell: Int) -> Bool {
   depths.values[cell] >= 0 and room.values[cell] < -0.5
 }
 
-// The middle of a neck is a sharp ridge, which mostly runs between two cells. This extends the
-// slope on each side to where they meet, and gives that depth to the nearer cell.
-pub fn with_peaks(depths: Field) -> Field {
-  var peaks = depths
-  for cell in cells_where(cell => depths.values[cell] > 0) {
-    for offset in [1, columns] {
-      (near, far) = (depths.values[cell], depths.values[cell + offset])
-      (rise, fall) = (near - depths.values[cell - offset], far - depths.values[cell + 2 * offset])
-      if rise <= 0 or fall <= 0 or not (-fall < far - near < rise) { continue }
-      share = (far - near + fall) / (rise + fall)
-      nearer = if share < 0.5 { cell } else { cell + offset }
-      peaks.values[nearer] = max(peaks.values[nearer], near + rise * share)
-    }
-  }
-
-  peaks
-}
-
-// The depths, with every place that the coin can't slide to made too shallow for it.
-fn coin_centers(depths: Field, width: F32, start: Vec2) -> Field {
-  roomy = cells_where(cell => depths.values[cell] > width)
-  nearest = nearest_cell(roomy, start) else return depths
-  is_joined = flood([nearest], cell => depths.values[cell] > width)
-  var centers = depths
-  for cell in roomy {
-    if not is_joined[cell] { centers.values[cell] = 0 }
-  }
-
-  centers
-}
-
 fn deepest_places(stranded: [Bool], depths: Field) -> List<Vec2> {
   var unmarked = cells_where(cell => stranded[cell]), marks = List<Vec2>()
   while unmarked.max_by(cell => depths.values[cell]) is some(deepest) {
     marks.push(center_of(deepest))
-    is_in_lobe = flood([deepest], cell => stranded[cell])
-    unmarked.retain(cell => not is_in_lobe[cell])
+    lobe = flood([deepest], cell => stranded[cell])
+    unmarked.retain(cell => not lobe.is_reached[cell])
   }
 
   marks

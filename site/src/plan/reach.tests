@@ -8,21 +8,25 @@ import ./rim
 const left = vec2(80, 100)
 const right = vec2(200, 130)
 
-fn reach_of(strokes: [Stroke], start: Vec2) -> Reach { Reach(rim.depths(strokes), 5, start) }
+// This fills the piece that's nearest the place, as a tap on the slate there would.
+pub fn reach_near(strokes: [Stroke], width: F32, place: Vec2) -> Reach {
+  pieces = Pieces(rim.depths(strokes), width)
+  Reach(pieces, pieces.filled(pieces.nearest(place), place))
+}
 
 fn dumbbell(neck: F32) -> List<Stroke> {
   [disk(left, 40), disk(right, 30), rope([left, right], neck / 2, neck / 2)]
 }
 
 test "a lobe behind a neck too narrow for two passes is marked" {
-  reach = reach_of(dumbbell(9.7), left)
+  reach = reach_near(dumbbell(9.7), 5, left)
   expect reach.marks.size == 1 and (reach.marks[0] - right).length() < 1
   expect reach.stranded[field.cell_at(right)] and not reach.stranded[field.cell_at(left)]
   expect reach.rings(5).all(ring => ring.all(place => (place - left).length() < 45))
 }
 
 test "a neck with room for two passes strands nothing" {
-  reach = reach_of(dumbbell(11), left)
+  reach = reach_near(dumbbell(11), 5, left)
   expect reach.marks.is_empty() and not reach.stranded.has(true)
   expect reach.room.at(right) > 29
 }
@@ -32,7 +36,7 @@ test "the limit is twice the bead's width, where the grid measures a neck exactl
   neck = 2 * width + F32(each(-0.2, 0.2))
   (from, to) = (vec2(80, 100.5), vec2(200, 100.5))
   strokes = [disk(from, 30), disk(to, 30), rope([from, to], neck / 2, neck / 2)]
-  reach = Reach(rim.depths(strokes), width, from)
+  reach = reach_near(strokes, width, from)
   expect reach.stranded[field.cell_at(to)] == (neck < 2 * width)
 }
 
@@ -59,7 +63,7 @@ fn reach_when_laid(strokes: [Stroke], width: F32, lie: Lie) -> Reach {
     Stroke { ..stroke, places: stroke.places.map(place => lie.middle + place.rotate(lie.along)) }
   })
 
-  Reach(rim.depths(laid), width, lie.middle - lie.along * 40)
+  reach_near(laid, width, lie.middle - lie.along * 40)
 }
 
 fn long_neck(neck: F32) -> List<Stroke> {
@@ -148,9 +152,12 @@ test "each nozzle's limit is the same between notches, however sharp they are" {
   expect gets_across(notched_neck(2 * width + 0.3, radius), width, lie)
 }
 
-test "the start decides which side of a neck is stranded" {
-  reach = reach_of(dumbbell(6), right + vec2(60, 0))
-  expect reach.marks.size == 1 and (reach.marks[0] - left).length() < 1
+test "a tap decides which side of a neck is stranded, and without one it's the smaller side" {
+  (pieces, start) = (Pieces(rim.depths(dumbbell(6)), 5), right + vec2(60, 0))
+  is_tapped = each(true, false)
+  reach = Reach(pieces, pieces.filled(if is_tapped { pieces.nearest(start) } else { none }, start))
+  stranded_side = if is_tapped { left } else { right }
+  expect reach.marks.size == 1 and (reach.marks[0] - stranded_side).length() < 1
 }
 
 // Whether the middle of a cookie is marked, when a ring of holes with these necks fences it off.
@@ -159,7 +166,7 @@ fn is_pocket_marked(width: F32, neck: F32, holes: Int, radius: F32) -> Bool {
   distance = (neck / 2 + radius) / (angle / 2).sin()
   fence = List.filled_by(holes, i => disk(middle + direction(F32(i) * angle) * distance, radius))
   strokes = [disk(middle, 60)] + fence.map(hole => hole.cutting())
-  reach = Reach(rim.depths(strokes), width, vec2(0, 0))
+  reach = reach_near(strokes, width, vec2(0, 0))
   reach.stranded[field.cell_at(middle)] and reach.marks.size == 1
 }
 
@@ -229,16 +236,16 @@ test "two lobes keep a sign each, if they're 1.5 mm apart or two cuts only just 
 
 test "the corners of a square aren't lobes" {
   square = patch([vec2(50, 50), vec2(150, 50), vec2(150, 150), vec2(50, 150)], 1)
-  expect reach_of([square], left).marks.is_empty()
+  expect reach_near([square], 5, left).marks.is_empty()
 }
 
 test "dough that's too thin all over is marked, and has no rings" {
-  reach = reach_of([rope([left, right], 4, 4)], left)
+  reach = reach_near([rope([left, right], 4, 4)], 5, left)
   expect reach.marks.size == 1 and reach.rings(5).is_empty()
 }
 
 test "a disk's rings are a bead's width apart" {
-  rings = reach_of([disk(left, 22)], left).rings(5)
+  rings = reach_near([disk(left, 22)], 5, left).rings(5)
   expect rings.size == 4
   for i, ring in rings {
     expect ring.all(place => ((place - left).length() - (19.5 - 5 * F32(i))).abs() < 0.3)

@@ -32,12 +32,12 @@ pub fn depths(strokes: [Stroke]) -> Field {
 // A thin strip only meets a cell's center here and there, and would fall apart into specks. These
 // are the cells that it passes through in between.
 fn sliver_cells(rough: Field, probes: [List<Probe>]) -> List<Int> {
-  is_joined = flood(
+  joined = flood(
     cells_where(cell => rough.values[cell] > 0),
     cell => probes[cell].any(probe => probe.is_inner and not probe.is_bare),
   )
 
-  cells_where(cell => is_joined[cell] and rough.values[cell] <= 0)
+  joined.cells.filter(cell => rough.values[cell] <= 0)
 }
 
 // Whether the cell's center is bare, and the field has a sharp ridge by it. Beside broad dough it

@@ -1,14 +1,13 @@
 import random
 import shading { direction, vec2 }
 import ./dough { Stroke, disk, rope }
-import ./reach { Reach }
-import ./rim
+import ./reach { reach_near }
 
 const left = vec2(80, 100)
 const right = vec2(200, 100)
 const start = vec2(0, 100)
 
-fn rings_of(strokes: [Stroke]) -> List<List<Vec2>> { Reach(rim.depths(strokes), 5, start).rings(5) }
+fn rings_of(strokes: [Stroke]) -> List<List<Vec2>> { reach_near(strokes, 5, start).rings(5) }
 
 // Each gate drops the places inside its two gaps, and the line has to visit all the others.
 fn is_one_loop(rings: [List<Vec2>], from: Vec2 = start) -> Bool {

@@ -3,7 +3,7 @@ import test_tabs { css }
 import ../kitchen { Design, Kitchen, center, run, ticks_per_cm, with_small_cookie }
 import ../piping { Piping }
 import ../plan/dough { disk }
-import ../plan/plan { Plan }
+import ../plan/plan { plan_for }
 import ../rules/bag { Batch, Stripe }
 import ./pixels { color_at, is_blue, is_cookie, is_red, look }
 import ./tabs { caption_of, open_strip, skip_ahead }
@@ -70,7 +70,7 @@ test "no change of cookie, start or nozzle loses icing, even partway through a b
 
   // The old bead is gone, and the new plan is for the cookie as it is now.
   Design { strokes, start, anchor, nozzle: size, .. } = kitchen.design
-  expect kitchen.piping == Piping(Plan(strokes, size.width, start, anchor: anchor))
+  expect kitchen.piping == Piping(plan_for(strokes, size.width, start, anchor: anchor))
 }
 
 // ## On the page

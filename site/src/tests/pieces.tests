@@ -3,8 +3,8 @@ import random
 import shading { Vec2, direction, vec2 }
 import test_tabs
 import ../kitchen {
-  Kitchen, center, drag, expect_bead_of, in_wedge, is_filled, is_marked, oval, with_scribbles,
-  with_small_cookie, with_wedge,
+  Design, Kitchen, center, drag, expect_bead_of, in_wedge, is_filled, is_marked, oval,
+  with_scribbles, with_small_cookie, with_wedge,
 }
 import ../nozzle { Nozzle }
 import ../plan/dough { disk, rope }
@@ -224,19 +224,20 @@ test "after a tap, no change moves the bead out of a piece that still has room" 
 
 test "Undo and piping again each fill the piece that was filled before" {
   set_time_limit(240s)
-  var rng = random.new(each(0..4)), kitchen = with_scribbles(edit rng), plans = List<Plan>()
+  var rng = random.new(each(0..4)), kitchen = with_scribbles(edit rng)
+  var steps = List<(Design, Plan)>()
   tap = rng.choice(kitchen.piping.plan.reach.marks) else anywhere(edit rng)
   kitchen.start_at(tap)
   for i in 0..5 {
-    plans.push(kitchen.piping.plan)
+    steps.push((kitchen.design, kitchen.piping.plan))
     kitchen.start_over()
-    expect kitchen.piping.plan == plans[i]
+    expect (kitchen.design, kitchen.piping.plan) == steps[i]
     if i == 4 { kitchen.clear() } else { change_anyhow(edit kitchen, edit rng, tap) }
   }
 
-  for earlier in reverse plans {
+  for earlier in reverse steps {
     kitchen.undo()
-    expect kitchen.piping.plan == earlier
+    expect (kitchen.design, kitchen.piping.plan) == earlier
   }
 }
 

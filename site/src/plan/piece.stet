@@ -4,6 +4,7 @@
 import shading { Vec2 }
 import ../rules/shape { columns }
 import ./field { Field, cell_at, cell_count, cells_where, center_of, flood, nearest_cell }
+import ./rim
 
 // Two cells that keep hold of a tapped piece. They're the same, unless the coin doesn't fit by the
 // tap with this nozzle.
@@ -28,7 +29,7 @@ pub fn Pieces.new(take depths: Field, width: F32) -> Pieces {
 // slope on each side to where they meet, and gives that depth to the nearer cell.
 fn with_peaks(depths: Field) -> Field {
   var peaks = depths
-  for cell in cells_where(cell => depths.values[cell] > 0) {
+  for cell in cells_where(cell => rim.is_solid(depths.values[cell])) {
     for offset in [1, columns] {
       (near, far) = (depths.values[cell], depths.values[cell + offset])
       (rise, fall) = (near - depths.values[cell - offset], far - depths.values[cell + 2 * offset])
@@ -42,7 +43,7 @@ fn with_peaks(depths: Field) -> Field {
   peaks
 }
 
-fn Pieces.is_dough(self, cell: Int) -> Bool { @depths.values[cell] >= 0 }
+fn Pieces.has_dough(self, cell: Int) -> Bool { rim.has_dough(@depths.values[cell]) }
 fn Pieces.has_room(self, cell: Int) -> Bool { @peaks.values[cell] > @width }
 fn Pieces.roomy_cells(self) -> List<Int> { cells_where(cell => @has_room(cell)) }
 
@@ -52,7 +53,7 @@ fn Pieces.centers_from(self, first: Int) -> List<Int> {
 }
 
 fn Pieces.deepest(self, cells: [Int]) -> Int? {
-  cells.filter(cell => @is_dough(cell)).max_by(cell => @peaks.values[cell])
+  cells.filter(cell => @has_dough(cell)).max_by(cell => @peaks.values[cell])
 }
 
 // ## The filled piece
@@ -124,9 +125,9 @@ pub fn Pieces.nearest(self, place: Vec2) -> Anchor? {
 // deepest cell will be the first to have some.
 pub fn Pieces.tapped(self, tap: Vec2, stranded: [Bool]) -> Anchor? {
   first = cell_at(tap)
-  if not @is_dough(first) { return @nearest(tap) }
-  lobe = flood([first], cell => @is_dough(cell) and stranded[cell] == stranded[first]).cells
-  island = flood([first], cell => @is_dough(cell)).cells
+  if not @has_dough(first) { return @nearest(tap) }
+  lobe = flood([first], cell => @has_dough(cell) and stranded[cell] == stranded[first]).cells
+  island = flood([first], cell => @has_dough(cell)).cells
   anchor_at((lobe + island).first_where(cell => @has_room(cell)) else try @deepest(island))
 }
 

@@ -5,6 +5,7 @@ import ./contours
 import ./curve
 import ./field { Field, cells_where, center_of, flood }
 import ./piece { Pieces }
+import ./rim
 
 // `room` is how far each cell is inside the part that the coin sweeps. `stranded` has the cells of
 // the lobes that it can't get to, and `marks` has a place in each of those lobes.
@@ -21,14 +22,14 @@ pub fn Reach.new(pieces: Pieces, filled: [Int]) -> Reach {
   // A coin doesn't get into the tip of a corner either. So a lobe has to lead well away from where
   // it can go, or else have room for it. A sliver's cells join a lobe up, but have no place for a
   // sign.
-  missed = cells_where(cell => depths.values[cell] > 0 and is_missed(depths, room, cell))
+  missed = cells_where(cell => rim.is_solid(depths.values[cell]) and is_missed(depths, room, cell))
   lobe_cells = missed.filter(cell => room.values[cell] < -width or depths.values[cell] > width)
   stranded = flood(lobe_cells, cell => is_missed(depths, room, cell)).is_reached
   Reach { room, stranded, marks: deepest_places(stranded, depths) }
 }
 
 fn is_missed(depths: Field, room: Field, cell: Int) -> Bool {
-  depths.values[cell] >= 0 and room.values[cell] < -0.5
+  rim.has_dough(depths.values[cell]) and room.values[cell] < -0.5
 }
 
 fn deepest_places(stranded: [Bool], depths: Field) -> List<Vec2> {

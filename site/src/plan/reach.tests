@@ -3,7 +3,6 @@ import random
 import shading { direction, vec2 }
 import ../nozzle { Nozzle }
 import ./dough { Stroke, disk, patch, rope }
-import ./rim
 
 const left = vec2(80, 100)
 const right = vec2(200, 130)

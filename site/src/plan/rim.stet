@@ -11,33 +11,85 @@ import ./field { Field, cell_at, cell_count, cells_where, flood, square_reach }
 const spacing = 0.1
 const standoff: F32 = 0.002
 
-// How far each cell is inside the dough. It's negative on the slate, and 0 if a sliver of dough
-// passes through the cell and misses its center.
+// A sliver is dough that passes through a cell and misses its center. This is the depth of its
+// cell, which is between those of bare slate and of solid dough.
+const sliver_depth: F32 = 0
+
+// While the outline is traced, a sliver's cell is raised to this, so that the outline goes round
+// it.
+const barely_inside: F32 = 0.002
+
+// This includes a sliver, so it's what to ask when dough has to be joined up.
+pub fn has_dough(depth: F32) -> Bool { depth >= sliver_depth }
+
+// This leaves a sliver out, so it's what to ask when the cell's center has to be on the dough.
+pub fn is_solid(depth: F32) -> Bool { depth > sliver_depth }
+
+// How far each cell is inside the dough. It's negative on the slate.
 pub fn depths(strokes: [Stroke]) -> Field {
-  var rough = dough.rolled_out(strokes)
-  probes = probed(strokes, rough)
-  bare = probes.flat_map(group => {
-    group.filter(probe => probe.is_bare and not probe.is_inner).map(probe => probe.place)
-  })
+  var rough = dough.rolled_out(strokes), probes = laid_probes(strokes, rough)
+  for stroke in strokes { press(stroke, edit probes) }
 
   slivers = sliver_cells(rough, probes)
-  for cell in slivers { rough.values[cell] = standoff }
-  to_bare = contours.distances_from(bare, F32(rows))
+  for cell in slivers { rough.values[cell] = barely_inside }
   var result = contours.distances(rough, 0, F32(rows))
+  to_bare = contours.distances_from(bare_places(probes), F32(rows))
   for cell, distance in to_bare.values { result.values[cell] = min(result.values[cell], distance) }
-  for cell in slivers { result.values[cell] = 0 }
+  for cell in slivers { result.values[cell] = sliver_depth }
   result
 }
 
 // A thin strip only meets a cell's center here and there, and would fall apart into specks. These
 // are the cells that it passes through in between.
-fn sliver_cells(rough: Field, probes: [List<Probe>]) -> List<Int> {
+fn sliver_cells(rough: Field, probes: [Probes?]) -> List<Int> {
   joined = flood(
     cells_where(cell => rough.values[cell] > 0),
-    cell => probes[cell].any(probe => probe.is_inner and not probe.is_bare),
+    cell => probes[cell] is some(square) and square.for_slivers.any(probe => not probe.is_bare),
   )
 
   joined.cells.filter(cell => rough.values[cell] <= 0)
+}
+
+// The places just off the dough's edge, all along it and down every crack.
+fn bare_places(probes: [Probes?]) -> List<Vec2> {
+  var places = List<Vec2>()
+  for found in probes {
+    square = found else continue
+    for probe in square.for_cracks {
+      if probe.is_bare { places.push(probe.place) }
+    }
+  }
+
+  places
+}
+
+// ## Probes
+
+type Probe { place: Vec2, is_bare: Bool = true }
+
+// The probes that are kept with one square. Those for cracks are on the side of a rim that its
+// stroke leaves bare, and those for slivers are on the side where it leaves dough.
+type Probes { for_cracks: List<Probe> = [], for_slivers: List<Probe> = [] }
+
+// Only the squares by the dough's edge get any.
+fn laid_probes(strokes: [Stroke], rough: Field) -> List<Probes?> {
+  var probes = List<Probes?>.filled(cell_count, none)
+  for stroke in strokes {
+    offset = if stroke.effect == :add { standoff } else { -standoff }
+    visit_rim(stroke, offset, (place, outward) => {
+      cell = cell_at(place)
+      if rough.values[cell].abs() >= square_reach { return }
+      var square = probes[cell].take() else Probes {}
+      square.for_cracks.push(Probe { place })
+      if may_hide_sliver(rough, cell) {
+        square.for_slivers.push(Probe { place: place - outward * (2 * offset) })
+      }
+
+      probes[cell] = square
+    })
+  }
+
+  probes
 }
 
 // Whether the cell's center is bare, and the field has a sharp ridge by it. Beside broad dough it
@@ -55,40 +107,32 @@ fn may_hide_sliver(rough: Field, cell: Int) -> Bool {
   false
 }
 
-// An inner probe is on the side of its rim where the stroke leaves dough.
-type Probe { place: Vec2, is_inner: Bool, is_bare: Bool = true }
-
-// Each probe is kept with its square, and the strokes are then pressed onto it in turn.
-fn probed(strokes: [Stroke], rough: Field) -> List<List<Probe>> {
-  var probes = List.filled(cell_count, List<Probe>())
-  for stroke in strokes {
-    offset = if stroke.effect == :add { standoff } else { -standoff }
-    visit_rim(stroke, offset, (place, outward) => {
-      cell = cell_at(place)
-      if rough.values[cell].abs() >= square_reach { return }
-      probes[cell].push(Probe { place, is_inner: false })
-      if may_hide_sliver(rough, cell) {
-        probes[cell].push(Probe { place: place - outward * (2 * offset), is_inner: true })
-      }
+// Covers each probe that's under the stroke, or bares it if the stroke cuts.
+fn press(stroke: Stroke, edit probes: [Probes?]) {
+  is_cut = stroke.effect == :cut
+  for link in stroke.links() {
+    link.visit_cells(cell => if edit probes[cell] is some(square) {
+      square.set_bare(is_cut, place => link.depth_at(place) > 0)
     })
   }
 
-  for stroke in strokes {
-    is_cut = stroke.effect == :cut
-    for link in stroke.links() {
-      link.visit_cells(
-        cell => for edit probe in probes[cell] {
-          if probe.is_bare != is_cut and link.depth_at(probe.place) > 0 { probe.is_bare = is_cut }
-        }
-      )
-    }
+  // Where an outline passes through a square, its links have covered all of that square.
+  stroke.visit_enclosed(cell => if edit probes[cell] is some(square) {
+    square.set_bare(is_cut, _ => true)
+  })
+}
 
-    // Where an outline passes through a square, its links have covered all of that square.
-    stroke.visit_enclosed(cell => for edit probe in probes[cell] { probe.is_bare = is_cut })
+fn Probes.set_bare(edit self, is_bare: Bool, is_under: fn(Vec2) -> Bool) {
+  for edit probe in @for_cracks {
+    if probe.is_bare != is_bare and is_under(probe.place) { probe.is_bare = is_bare }
   }
 
-  probes
+  for edit probe in @for_slivers {
+    if probe.is_bare != is_bare and is_under(probe.place) { probe.is_bare = is_bare }
+  }
 }
+
+// ## Going round a rim
 
 // Goes round both ends of the rope, along both sides of each link, and round each bend. It visits
 // places that are `offset` outside the rim, each with the way that's outward there.

@@ -23,3 +23,13 @@ test "a crack is found all round a rope, however that bends, tapers or doubles b
     if 0.01 < outside < 10 { expect (depth - outside).abs() < 0.15 }
   }
 }
+
+test "where a thin strip slips between the cells' centers, it's dough but isn't solid" {
+  found = depths([rope([vec2(100, 100.5), vec2(200, 101.5)], 0.1, 0.1)])
+  kinds = [F32(102), 140, 210].map(x => {
+    depth = found.values[cell_at(vec2(x, 100))]
+    (has_dough(depth), is_solid(depth))
+  })
+
+  expect kinds == [(true, true), (true, false), (false, false)]
+}

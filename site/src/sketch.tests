@@ -133,6 +133,12 @@ test "a horseshoe's inner side doesn't run on along its outer one, however near 
   expect not survey.holds(stroke, vec2(0, 0))
 }
 
+test "a loop with a long lead-in has no lap, and is closed by a straight line" {
+  line = [vec2(130, 0)] + winding(1, 60, 60)
+  stroke = drawn(line) else panic("that's a tap")
+  expect stroke == patch(steadied(line), 2).cutting()
+}
+
 test "a scribble that ends near its start is closed by a straight line" {
   scribble = [vec2(20, 45), vec2(115, 50), vec2(20, 62), vec2(115, 72), vec2(20, 85)]
   expect drawn(scribble) == patch(steadied(scribble), 2).cutting()

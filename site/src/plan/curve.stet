@@ -1,5 +1,5 @@
 // Lines that are given as lists of places. A loop's last place is joined to its first.
-import shading { Vec2 }
+import shading { Vec2, mix }
 
 pub fn length(line: [Vec2]) -> F32 {
   var total: F32 = 0
@@ -41,4 +41,36 @@ pub fn distance_to_segment(place: Vec2, from: Vec2, to: Vec2) -> F32 {
 
 pub fn nearest_index(places: [Vec2], spot: Vec2) -> Int? {
   List.filled_by(places.size, i => i).min_by(i => (places[i] - spot).length_squared())
+}
+
+// ## What a loop winds round
+
+// Visits each place where the loop crosses a level line, with 1 if it's going down, or else -1.
+pub fn visit_crossings(places: [Vec2], y: F32, visit: fn(F32, Int)) {
+  for i, from in places {
+    to = around(places, i + 1)
+    if (from.y <= y) == (to.y <= y) { continue }
+    visit(mix(from.x, to.x, (y - from.y) / (to.y - from.y)), if to.y > from.y { 1 } else { -1 })
+  }
+}
+
+// Visits the two ends of each span of a level line that the loop winds round, from left to right.
+pub fn visit_enclosed_spans(places: [Vec2], y: F32, visit: fn(F32, F32)) {
+  var crossings = List<(F32, Int)>(), winding = 0, left: F32 = 0
+  visit_crossings(places, y, (x, turn) => crossings.push((x, turn)))
+  for (right, turn) in crossings.sorted() {
+    if winding != 0 { visit(left, right) }
+    (winding, left) = (winding + turn, right)
+  }
+}
+
+// About how many square millimeters the loop winds round, on the slate or off it.
+pub fn enclosed_area(places: [Vec2]) -> F32 {
+  heights = places.map(place => place.y.round().to_int_clamped())
+  var area: F32 = 0
+  for row in (heights.min() else 0)..(heights.max() else 0) {
+    visit_enclosed_spans(places, F32(row) + 0.5, (left, right) => area += right - left)
+  }
+
+  area
 }

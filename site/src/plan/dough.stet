@@ -102,54 +102,19 @@ fn deepest_share(offset: Vec2, span: Vec2, widening: F32) -> F32 {
 // accidental holes.
 pub fn Stroke.visit_enclosed(self, visit: fn(Int)) {
   if not @is_filled { return }
-  for row in margin..rows - margin { @visit_enclosed_row(row, visit) }
+  for row in margin..rows - margin {
+    curve.visit_enclosed_spans(@places, F32(row) + 0.5, (left, right) => {
+      for column in column_at(left)..column_at(right) { visit(row * columns + column) }
+    })
+  }
 }
 
 // Whether a filled stroke winds round this very place.
 pub fn Stroke.encloses(self, place: Vec2) -> Bool {
   if not @is_filled { return false }
   var winding = 0
-  @visit_crossings(place.y, (x, turn) => if x < place.x { winding += turn })
+  curve.visit_crossings(@places, place.y, (x, turn) => if x < place.x { winding += turn })
   winding != 0
-}
-
-// About how many square millimeters its outline winds round, on the slate or off it.
-pub fn Stroke.enclosed_area(self) -> F32 {
-  heights = @places.map(place => place.y.round().to_int_clamped())
-  var area: F32 = 0
-  for row in (heights.min() else 0)..(heights.max() else 0) {
-    var crossings = List<(F32, Int)>(), winding = 0, left: F32 = 0
-    @visit_crossings(F32(row) + 0.5, (x, turn) => crossings.push((x, turn)))
-    for (right, turn) in crossings.sorted() {
-      if winding != 0 { area += right - left }
-      (winding, left) = (winding + turn, right)
-    }
-  }
-
-  area
-}
-
-// Visits each place where the outline crosses a level line, with 1 if it's going down, or else -1.
-fn Stroke.visit_crossings(self, y: F32, visit: fn(F32, Int)) {
-  for i, from in @places {
-    to = curve.around(@places, i + 1)
-    if (from.y <= y) == (to.y <= y) { continue }
-    visit(mix(from.x, to.x, (y - from.y) / (to.y - from.y)), if to.y > from.y { 1 } else { -1 })
-  }
-}
-
-fn Stroke.visit_enclosed_row(self, row: Int, visit: fn(Int)) {
-  var crossings = List<(Int, Int)>()
-  @visit_crossings(F32(row) + 0.5, (x, turn) => crossings.push((column_at(x), turn)))
-
-  var winding = 0, left = 0
-  for (right, turn) in crossings.sorted() {
-    if winding != 0 {
-      for column in left..right { visit(row * columns + column) }
-    }
-
-    (winding, left) = (winding + turn, right)
-  }
 }
 
 fn Stroke.press(self, edit dough: Field, cell: Int, depth: F32) {

@@ -81,11 +81,11 @@ pub fn Kitchen.new(seed: Int) -> Kitchen {
   recipe = Recipe.butterfly
   design = Design { strokes: recipe.strokes(edit rng), nozzle: :medium }
   palette = recipe.palette(edit rng)
-  Kitchen { piping: Piping(design.plan()), design, recipe, palette, rng }
+  layout = Plan(design.pieces(), design.start, design.anchor)
+  Kitchen { piping: Piping(layout), design, recipe, palette, rng }
 }
 
 fn Design.pieces(self) -> Pieces { Pieces(rim.depths(@strokes), @nozzle.width) }
-fn Design.plan(self) -> Plan { Plan(@pieces(), @start, @anchor) }
 
 pub fn Kitchen.step(edit self) {
   @advance(@ticks_per_step())
@@ -166,7 +166,7 @@ pub fn Kitchen.load(edit self, batch: Batch) {
 pub fn Kitchen.take_empty_bag(edit self) {
   claim @bag.loaded.is_empty()
 
-  @start_over()
+  @pipe_again()
   (@bag, @tops_up, @is_touring) = (Bag(), false, false)
 }
 
@@ -187,50 +187,53 @@ pub fn Kitchen.take_matching_bag(edit self) {
   for batch in batches { @bag.load(batch) }
 }
 
-pub fn Kitchen.start_over(edit self) { @start_on(@design, @design.plan()) }
+// ## Changing the cookie
 
-fn Kitchen.start_on(edit self, take design: Design, take layout: Plan) {
+// All that starts the piping over comes through here. After a change of dough or nozzle, the anchor
+// has to follow the tapped piece.
+fn Kitchen.restart_piping(edit self, take design: Design, follows_tap: Bool = false) {
+  pieces = design.pieces()
+  if follows_tap and design.anchor is some(tapped) {
+    design.anchor = pieces.follow(tapped, @piping.plan.pieces())
+  }
+
+  @piping = Piping(Plan(pieces, design.start, design.anchor))
   @design = design
-  @piping = Piping(layout)
   @matching = Matching()
   @bag.begin_bead()
   @cookie_number += 1
 }
 
+pub fn Kitchen.pipe_again(edit self) { @restart_piping(@design) }
+
 pub fn Kitchen.bake(edit self, recipe: Recipe) {
   (@recipe, @palette) = (recipe, recipe.palette(edit @rng))
   strokes = recipe.strokes(edit @rng)
-  @change_to(Design { strokes, nozzle: @design.nozzle })
+  @history.record(@design)
+  @restart_piping(Design { strokes, nozzle: @design.nozzle })
 }
 
-pub fn Kitchen.fit(edit self, size: Nozzle) { @reshape(Design { ..@design, nozzle: size }) }
+pub fn Kitchen.fit(edit self, size: Nozzle) {
+  @history.record(@design)
+  @restart_piping(Design { ..@design, nozzle: size }, follows_tap: true)
+}
 
 pub fn Kitchen.start_at(edit self, tap: Vec2) {
-  @change_to(Design { ..@design, start: tap, anchor: @piping.plan.anchor_for(tap) })
+  @history.record(@design)
+  @restart_piping(Design { ..@design, start: tap, anchor: @piping.plan.anchor_for(tap) })
 }
 
 // Drawing and clearing end the tour, which would otherwise sweep the person's own cookie away.
 pub fn Kitchen.draw(edit self, stroke: Stroke) {
   @is_touring = false
-  @reshape(Design { ..@design, strokes: @design.strokes + [stroke] })
+  @history.record(@design)
+  @restart_piping(Design { ..@design, strokes: @design.strokes + [stroke] }, follows_tap: true)
 }
 
 pub fn Kitchen.clear(edit self) {
   @is_touring = false
-  @change_to(Design { strokes: [], nozzle: @design.nozzle })
-}
-
-// The anchor moves with the tapped piece.
-fn Kitchen.reshape(edit self, take design: Design) {
-  pieces = design.pieces()
-  if design.anchor is some(tapped) { design.anchor = pieces.follow(tapped, @piping.plan.pieces()) }
   @history.record(@design)
-  @start_on(design, Plan(pieces, design.start, design.anchor))
-}
-
-fn Kitchen.change_to(edit self, take design: Design) {
-  @history.record(@design)
-  @start_on(design, design.plan())
+  @restart_piping(Design { strokes: [], nozzle: @design.nozzle })
 }
 
 // This ends the tour too, but the piping carries on.
@@ -257,7 +260,7 @@ pub fn Kitchen.undo(edit self) {
 
   var earlier = copy @design
   if not @history.undo(edit earlier) { return }
-  if earlier.painting.size >= @design.painting.size { return @start_on(earlier, earlier.plan()) }
+  if earlier.painting.size >= @design.painting.size { return @restart_piping(earlier) }
   @design.painting = earlier.painting
   @painting_number += 1
   @matching.catch_up(@design.painting, @piping.bead)

@@ -51,7 +51,7 @@ pub fn with_scribbles(edit rng: random.Rng) -> Kitchen {
   kitchen.start_at(anywhere(edit rng))
   kitchen.clear()
   (size, strokes) = (Nozzle.all[rng.below(3)], scribbles(edit rng))
-  kitchen.change_to(Design { ..kitchen.design, strokes, nozzle: size })
+  kitchen.restart_piping(Design { ..kitchen.design, strokes, nozzle: size })
   kitchen
 }
 

@@ -190,7 +190,7 @@ view NozzleControls() {
       <button class="small ghost" disabled={state.world.piping.is_over()} on.click={state.finish()}>
         <Icon name={icons.fast_forward}/>"Finish now"
       </button>
-      <button class="small ghost" on.click={state.start_over()}>
+      <button class="small ghost" on.click={state.pipe_again()}>
         <Icon name={icons.rotate_ccw}/>"Pipe again"
       </button>
     </div>

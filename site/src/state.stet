@@ -54,7 +54,7 @@ pub fn set_topping_up(is_on: Bool) { @world.tops_up = is_on }
 pub fn fit(size: Nozzle) { @world.fit(size) }
 pub fn set_speed(speed: Size) { @world.speed = speed }
 pub fn finish() { @world.finish() }
-pub fn start_over() { @world.start_over() }
+pub fn pipe_again() { @world.pipe_again() }
 pub fn set_close_up(is_on: Bool) { @is_close_up = is_on }
 pub fn set_ridged(is_on: Bool) { @options.is_ridged = is_on }
 pub fn set_showing_rings(is_on: Bool) { @options.shows_rings = is_on }

@@ -61,7 +61,7 @@ test "a bag to match throws the old icing away, and what's loaded later goes beh
   kitchen.load(sky)
   pipe_to_the_end(edit kitchen)
   expect piped_batches(kitchen) == batches
-  kitchen.start_over()
+  kitchen.pipe_again()
   expect kitchen.bag.waiting() == [sky]
 }
 
@@ -103,7 +103,7 @@ test "after a fresh start, what's left of a bag to match comes out first, and ru
   batches = copy kitchen.matching.batches
   kitchen.take_matching_bag()
   while kitchen.bag.piped < 80_000 { kitchen.step() }
-  kitchen.start_over()
+  kitchen.pipe_again()
   expect in_mm(kitchen.bag.waiting()[..2]) == [(:cherry, 233), (:vanilla, 29)]
 
   run(edit kitchen, 60)
@@ -178,7 +178,7 @@ test "whatever is done or undone, the batches are for the present painting and b
       6 => kitchen.start_at(center + vec2(F32(rng.between(-20, 20)), 9))
       7 => kitchen.draw(disk(center + vec2(F32(rng.between(-20, 20)), 0), 12))
       8 => kitchen.draw(disk(center + vec2(0, F32(rng.between(-20, 20))), 3).cutting())
-      9 => kitchen.start_over()
+      9 => kitchen.pipe_again()
       else => {
         (painting, restarts) = earlier.pop() else continue
         kitchen.undo()

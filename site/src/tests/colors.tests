@@ -56,7 +56,7 @@ test "no change of cookie, start or nozzle loses icing, even partway through a b
   number = kitchen.cookie_number
   match each(0..7) {
     0 => kitchen.undo()
-    1 => kitchen.start_over()
+    1 => kitchen.pipe_again()
     2 => kitchen.clear()
     3 => kitchen.bake(:heart)
     4 => kitchen.fit(:broad)

@@ -230,7 +230,7 @@ test "Undo and piping again each fill the piece that was filled before" {
   kitchen.start_at(tap)
   for i in 0..5 {
     steps.push((kitchen.design, kitchen.piping.plan))
-    kitchen.start_over()
+    kitchen.pipe_again()
     expect (kitchen.design, kitchen.piping.plan) == steps[i]
     if i == 4 { kitchen.clear() } else { change_anyhow(edit kitchen, edit rng, tap) }
   }

@@ -34,7 +34,7 @@ test "the tour goes on however a cookie ends, but never from one that's still be
     kitchen.draw(disk(center, 3))
   }
 
-  if stage == :finished { kitchen.start_over() }
+  if stage == :finished { kitchen.pipe_again() }
   if stage == :piping { kitchen.take_empty_bag() }
   run(edit kitchen, 8)
   expect kitchen.piping.stage == stage

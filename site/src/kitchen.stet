@@ -3,9 +3,9 @@
 import random
 import shading { Vec2, vec2 }
 import extra/undo
-import ./matching { Matching }
 import ./nozzle { Nozzle }
 import ./paint { Coat }
+import ./painting { Painting }
 import ./piping { Piping, steps_per_second }
 import ./plan/dough { Stroke }
 import ./plan/piece { Anchor, Pieces }
@@ -22,27 +22,27 @@ const batches_in_hand = 3
 const admiring_steps = 8 * steps_per_second
 const untapped_start = vec2(150, 200)
 
-// A tap sets the `start` and the `anchor`. Later coats of the `painting` cover earlier ones, and
-// the steps of Undo share them.
+// All that a bead is planned from. A tap sets the `start` and the `anchor`.
 pub data Design {
   strokes: List<Stroke>,
   nozzle: Nozzle,
   start: Vec2 = untapped_start,
   anchor: Anchor? = none,
-  painting: List<Frozen<Coat>> = [],
 }
 
+// What a step of Undo takes back: the latest coat of paint, or else a change of design, along with
+// any paint that the change cleared.
+pub type UndoStep = painted | redesigned(earlier: Design, cleared: List<Coat>)
+
 // `speed` is in centimeters a second. On a tour, each cookie makes way for the next recipe once
-// its piping is over. `cookie_number` changes whenever the piping starts over, and
-// `painting_number` whenever a coat is added or undone.
+// its piping is over. `cookie_number` changes whenever the piping starts over.
 pub type Kitchen {
   pub readonly design: Design,
-  pub readonly history: undo.History<Design> = undo.History.new(),
+  pub readonly history: undo.History<UndoStep> = undo.History.new(),
   pub readonly piping: Piping,
   pub readonly bag: Bag = Bag(),
-  pub readonly matching: Matching = Matching(),
+  pub readonly painting: Painting = Painting(),
   pub readonly cookie_number: Int = 0,
-  pub readonly painting_number: Int = 0,
   pub speed: Size = 15,
   pub tops_up: Bool = true,
   pub is_touring: Bool = true,
@@ -53,8 +53,7 @@ pub type Kitchen {
   // The bag never gives more than the bead's length, and so gives nothing while there's no bead.
   claim @piping.agrees_with(@bag)
   // There are batches to match just when there's paint and a bead, and they're as long as the bead.
-  claim @matching.batches.is_empty() == (@design.painting.is_empty() or @piping.bead is none)
-  claim @matching.batches.is_empty() or total(@matching.batches) == @piping.length()
+  claim @painting.agrees_with(@piping.bead)
   // Only a new bag throws icing away. On one cookie, batches are only added at the back and what's
   // been piped stays. The next cookie begins with just what was waiting.
   claim every method except [take_empty_bag, take_matching_bag] {
@@ -109,11 +108,12 @@ pub fn Kitchen.finish(edit self) {
 
   // The cookie, its paint and marks, Undo, the speed and the switches are left as they were.
   claim identical(@piping.plan.reach, old @piping.plan.reach)
+  claim identical(@painting.coats, old @painting.coats) and @painting.number == old @painting.number
   claim identical(self, Kitchen {
     ..old self,
     piping: @piping,
     bag: @bag,
-    matching: @matching,
+    painting: @painting,
     palette: @palette,
     rng: @rng,
   })
@@ -126,8 +126,9 @@ pub fn Kitchen.finish(edit self) {
 }
 
 fn Kitchen.advance(edit self, ticks: Size) {
+  had_bead = @piping.bead is not none
   @piping.step(edit @bag, ticks)
-  @matching.catch_up(@design.painting, @piping.bead)
+  if not had_bead and @piping.bead is not none { @painting.match_to(@piping.bead) }
   if @tops_up and @piping.stage == :piping { @top_up() }
 }
 
@@ -173,15 +174,15 @@ pub fn Kitchen.take_empty_bag(edit self) {
 // The planner gives the same bead again, since the design hasn't changed. Until it has, there's
 // nothing to match, so a double click doesn't throw the new bag away.
 pub fn Kitchen.take_matching_bag(edit self) {
-  claim if old @matching.batches.is_empty() {
+  claim if old @painting.batches.is_empty() {
     identical(self, old self)
   } else {
-    @bag.loaded == old @matching.batches and @bag.piped == 0 and not @tops_up and not @is_touring
+    @bag.loaded == old @painting.batches and @bag.piped == 0 and not @tops_up and not @is_touring
   }
 
-  claim identical(@design, old @design)
+  claim identical(@design, old @design) and identical(@painting.coats, old @painting.coats)
 
-  batches = @matching.batches
+  batches = @painting.batches
   if batches.is_empty() { return }
   @take_empty_bag()
   for batch in batches { @bag.load(batch) }
@@ -199,7 +200,7 @@ fn Kitchen.restart_piping(edit self, take design: Design, follows_tap: Bool = fa
 
   @piping = Piping(Plan(pieces, design.start, design.anchor))
   @design = design
-  @matching = Matching()
+  @painting.match_to(none)
   @bag.begin_bead()
   @cookie_number += 1
 }
@@ -209,59 +210,63 @@ pub fn Kitchen.pipe_again(edit self) { @restart_piping(@design) }
 pub fn Kitchen.bake(edit self, recipe: Recipe) {
   (@recipe, @palette) = (recipe, recipe.palette(edit @rng))
   strokes = recipe.strokes(edit @rng)
-  @history.record(@design)
+  @history.record(:redesigned(@design, @painting.clear()))
   @restart_piping(Design { strokes, nozzle: @design.nozzle })
 }
 
 pub fn Kitchen.fit(edit self, size: Nozzle) {
-  @history.record(@design)
+  @history.record(:redesigned(@design, []))
   @restart_piping(Design { ..@design, nozzle: size }, follows_tap: true)
 }
 
 pub fn Kitchen.start_at(edit self, tap: Vec2) {
-  @history.record(@design)
+  @history.record(:redesigned(@design, []))
   @restart_piping(Design { ..@design, start: tap, anchor: @piping.plan.anchor_for(tap) })
 }
 
 // Drawing and clearing end the tour, which would otherwise sweep the person's own cookie away.
 pub fn Kitchen.draw(edit self, stroke: Stroke) {
   @is_touring = false
-  @history.record(@design)
+  @history.record(:redesigned(@design, []))
   @restart_piping(Design { ..@design, strokes: @design.strokes + [stroke] }, follows_tap: true)
 }
 
 pub fn Kitchen.clear(edit self) {
   @is_touring = false
-  @history.record(@design)
+  @history.record(:redesigned(@design, @painting.clear()))
   @restart_piping(Design { strokes: [], nozzle: @design.nozzle })
 }
+
+// ## Paint and Undo
 
 // This ends the tour too, but the piping carries on.
 pub fn Kitchen.paint(edit self, take coat: Coat) {
   claim identical(@piping, old @piping) and @bag == old @bag
   claim @cookie_number == old @cookie_number
-  claim identical(@design, Design { ..old @design, painting: @design.painting })
+  claim identical(@design, old @design)
 
   @is_touring = false
-  @history.record(@design)
-  @design.painting.push(Frozen.of(coat))
-  @painting_number += 1
-  @matching.catch_up(@design.painting, @piping.bead)
+  @history.record(:painted)
+  @painting.add(coat, @piping.bead)
 }
 
-// Only painting adds a coat, so a step that takes one away has changed nothing else.
 pub fn Kitchen.undo(edit self) {
-  claim if @design.painting.size < old @design.painting.size {
+  // An Undo that takes paint away changes nothing else.
+  claim if @painting.coats.size < old @painting.coats.size {
     identical(@piping, old @piping)
       and @bag == old @bag
       and @cookie_number == old @cookie_number
-      and identical(@design, Design { ..old @design, painting: @design.painting })
+      and identical(@design, old @design)
   }
 
-  var earlier = copy @design
-  if not @history.undo(edit earlier) { return }
-  if earlier.painting.size >= @design.painting.size { return @restart_piping(earlier) }
-  @design.painting = earlier.painting
-  @painting_number += 1
-  @matching.catch_up(@design.painting, @piping.bead)
+  // The history takes a step in exchange. Any will do, since there's no Redo.
+  var latest = UndoStep.painted
+  if not @history.undo(edit latest) { return }
+  match take latest {
+    :painted => @painting.remove_last()
+    :redesigned(earlier, cleared) => {
+      @restart_piping(earlier)
+      for coat in take cleared { @painting.add(coat, @piping.bead) }
+    }
+  }
 }

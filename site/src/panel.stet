@@ -126,12 +126,12 @@ view ColorControls() {
 }
 
 view MatchControls() {
-  live count = state.world.matching.batches.size
+  live count = state.world.painting.batches.size
 
   // There's room for every color in the painting, so that the controls below stay put while a new
   // bead is planned.
   live color_count = Flavor.all.count(
-    flavor => flavor == :vanilla or state.world.design.painting.any(coat => coat.flavor == flavor)
+    flavor => flavor == :vanilla or state.world.painting.coats.any(coat => coat.flavor == flavor)
   )
 
   <div class="match">
@@ -148,10 +148,10 @@ view MatchControls() {
     aria-label="Each color's total"
     style.min-height="{F64(@color_count.ceil_div(2)) * 1.25}rem"
   >
-    for total in listing.totals(state.world.matching.batches) key total.flavor {
+    for total in listing.totals(state.world.painting.batches) key total.flavor {
       <li><Dab flavor={total.flavor}/>{listing.label(total)}</li>
     }
-    if state.world.design.painting.is_empty() {
+    if state.world.painting.coats.is_empty() {
       <li class="muted hint">"Paint the cookie to work out its batches."</li>
     }
   </ul>
@@ -159,7 +159,7 @@ view MatchControls() {
 
 fn save_list() {
   Files.download(
-    Files.from_bytes("batches.txt", "text/plain", listing.text(state.world.matching.batches))
+    Files.from_bytes("batches.txt", "text/plain", listing.text(state.world.painting.batches))
   )
 }
 
@@ -219,7 +219,7 @@ view ViewControls() {
 
 fn save_svg() {
   whole = state.world.piping.bead else return
-  batches = state.world.matching.batches
+  batches = state.world.painting.batches
   drawing = if batches.is_empty() {
     plotter.svg(whole.route)
   } else {

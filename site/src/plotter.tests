@@ -45,7 +45,7 @@ fn ticks_apart(a: Point, b: Point) -> F64 { F64(a.x - b.x).hypot(F64(a.y - b.y))
 test "the paths of a painted cookie join up, hold every point, and are cut on the line" {
   set_time_limit(120s)
   kitchen = if each(true, false) { with_cherry_wings() } else { with_striped_slate() }
-  (line, batches) = (kitchen.piping.bead else panic("no bead"), kitchen.matching.batches)
+  (line, batches) = (kitchen.piping.bead else panic("no bead"), kitchen.painting.batches)
   (drawing, points) = (svg_in_color(line, batches), line.route.points)
   elements = drawing.lines().filter(element => element.starts_with("<polyline"))
   expect elements.size == batches.size

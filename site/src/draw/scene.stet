@@ -13,7 +13,7 @@ import ./bands
 import ./chalk { Dash }
 import ./cookie
 import ./icing { Finish, Piece }
-import ./painting
+import ./paint_view
 import ./piping_bag
 import ./plan_view { PlanView }
 import ./tabletop
@@ -39,17 +39,17 @@ pub fn Scene.new(kitchen: Kitchen) -> Scene {
     cookie_number: kitchen.cookie_number,
     dough: cookie.samples_of(kitchen.piping.plan),
     plan: PlanView(kitchen.piping.plan),
-    painting_number: kitchen.painting_number,
-    paint: painting.dashes_of(kitchen.design.painting),
+    painting_number: kitchen.painting.number,
+    paint: paint_view.dashes_of(kitchen.painting.coats),
   }
 }
 
 pub fn Scene.catch_up(edit self, kitchen: Kitchen) {
   if @cookie_number != kitchen.cookie_number { self = Scene(kitchen) }
   @plan.catch_up(kitchen.piping.plan)
-  if @painting_number != kitchen.painting_number {
+  if @painting_number != kitchen.painting.number {
     (@painting_number, @paint) =
-      (kitchen.painting_number, painting.dashes_of(kitchen.design.painting))
+      (kitchen.painting.number, paint_view.dashes_of(kitchen.painting.coats))
   }
 
   if @pieces is none and kitchen.piping.bead is some(ready) {
@@ -67,13 +67,13 @@ pub fn Scene.draw(
   unfinished: Sketch?,
 ) {
   var frame = Frame.new(canvas)
-  painted = painting.picture(edit frame, @paint, shows_paint)
+  painted = paint_view.picture(edit frame, @paint, shows_paint)
   pixel_size = camera.rectangle().size.y / F32(frame.height)
   frame.render_to_screen(black, (edit pass) => {
     pass.camera = camera.rectangle()
     pass.fill(pixel => {
       place = pixel.position_2d()
-      paint = painting.color_at(painted, place)
+      paint = paint_view.color_at(painted, place)
       cookie.laid_over(tabletop.color_at(place, pixel_size), @dough, paint, place, pixel_size)
     })
 

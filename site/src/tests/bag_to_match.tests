@@ -26,7 +26,7 @@ import ./tabs {
 
 test "the butterfly's left wings take 15 batches" {
   lengths = [735, 298, 29, 229, 879, 747, 40, 225, 433, 304, 31, 576, 672, 464, 920]
-  expect in_mm(with_cherry_wings().matching.batches)
+  expect in_mm(with_cherry_wings().painting.batches)
     == List.filled_by(15, i => (if i % 2 == 0 { Flavor.vanilla } else { :cherry }, lengths[i]))
 }
 
@@ -34,10 +34,10 @@ test "a sliver of Vanilla paint joins the unpainted stretch beside it" {
   var kitchen = with_small_cookie()
   kitchen.paint(left_of(147, :mint))
   await_bead(edit kitchen)
-  before = copy kitchen.matching.batches
+  before = copy kitchen.painting.batches
   kitchen.paint(left_of(150, :vanilla))
   kitchen.paint(left_of(147, :mint))
-  expect before.size > 4 and kitchen.matching.batches == before
+  expect before.size > 4 and kitchen.painting.batches == before
 }
 
 // ## A bag to match
@@ -52,7 +52,7 @@ fn pipe_to_the_end(edit kitchen: Kitchen) {
 
 test "a bag to match throws the old icing away, and what's loaded later goes behind it" {
   var kitchen = with_cherry_wings()
-  (batches, sky) = (copy kitchen.matching.batches, Batch { flavor: :sky, length: 10_000 })
+  (batches, sky) = (copy kitchen.painting.batches, Batch { flavor: :sky, length: 10_000 })
   kitchen.load(Batch { flavor: :mint, length: 30_000 })
   kitchen.is_touring = true
   kitchen.take_matching_bag()
@@ -95,12 +95,12 @@ test "on any cookie, with any nozzle and start, a bag to match runs out at the b
   kitchen.take_matching_bag()
   pipe_to_the_end(edit kitchen)
   expect kitchen.piping.stage == :finished and kitchen.bag.is_empty()
-  expect kitchen.piping.bead == first.piping.bead and kitchen.bag.loaded == first.matching.batches
+  expect kitchen.piping.bead == first.piping.bead and kitchen.bag.loaded == first.painting.batches
 }
 
 test "after a fresh start, what's left of a bag to match comes out first, and runs short" {
   var kitchen = with_cherry_wings()
-  batches = copy kitchen.matching.batches
+  batches = copy kitchen.painting.batches
   kitchen.take_matching_bag()
   while kitchen.bag.piped < 80_000 { kitchen.step() }
   kitchen.pipe_again()
@@ -108,13 +108,13 @@ test "after a fresh start, what's left of a bag to match comes out first, and ru
 
   run(edit kitchen, 60)
   expect kitchen.piping.length() - kitchen.bag.piped == 80_000 and kitchen.bag.is_empty()
-  expect kitchen.matching.batches == batches
+  expect kitchen.painting.batches == batches
 }
 
 test "on a striped slate, the last stripes lie as true as the first, and the bag ends empty" {
   set_time_limit(120s)
   var kitchen = with_striped_slate()
-  expect 700 < kitchen.matching.batches.size < 800
+  expect 700 < kitchen.painting.batches.size < 800
   kitchen.take_matching_bag()
   pipe_to_the_end(edit kitchen)
   expect kitchen.bag.is_empty() and 1_700_000 < kitchen.bag.piped < 1_800_000
@@ -188,9 +188,9 @@ test "whatever is done or undone, the batches are for the present painting and b
     expect (kitchen.cookie_number != number) == restarts
     if rng.chance(0.6) { await_bead(edit kitchen) }
     if kitchen.piping.bead is some(line) and not painting.is_empty() {
-      expect_to_match(kitchen.matching.batches, painting, line)
+      expect_to_match(kitchen.painting.batches, painting, line)
     } else {
-      expect kitchen.matching.batches.is_empty()
+      expect kitchen.painting.batches.is_empty()
     }
   }
 }

@@ -33,7 +33,7 @@ test "an oval that's painted one and a half times round paints its middle, and h
   var kitchen = with_small_cookie()
   kitchen.paint(Coat { stroke: stroke else panic("that's a tap"), flavor: :sky })
   await_bead(edit kitchen)
-  expect kitchen.matching.batches.map(batch => batch.flavor)
+  expect kitchen.painting.batches.map(batch => batch.flavor)
     == [if turns > 1 { Flavor.sky } else { :vanilla }]
 }
 

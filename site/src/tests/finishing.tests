@@ -75,8 +75,8 @@ test "a bag to match can be finished while the contours are being traced" {
   expect kitchen.piping.stage == :tracing
   kitchen.finish()
   expect kitchen.piping.stage == :finished and kitchen.bag.is_empty()
-  expect piped_batches(kitchen).size == count and piped_batches(kitchen) == painted.matching.batches
-  expect kitchen.piping.bead == painted.piping.bead and kitchen.matching == painted.matching
+  expect piped_batches(kitchen).size == count and piped_batches(kitchen) == painted.painting.batches
+  expect kitchen.piping.bead == painted.piping.bead and kitchen.painting == painted.painting
 }
 
 test "with too little icing, finishing pipes what there is, and the rest goes at the usual pace" {
@@ -120,7 +120,7 @@ fn expect_as_if_waited(take kitchen: Kitchen) {
   kitchen.finish()
   expect kitchen.piping.plan == waited.piping.plan and kitchen.piping.bead == waited.piping.bead
   expect kitchen.piping.stage == waited.piping.stage
-  expect kitchen.bag == waited.bag and kitchen.matching == waited.matching
+  expect kitchen.bag == waited.bag and kitchen.painting == waited.painting
   expect kitchen.design == waited.design and palette_of(kitchen) == palette_of(waited)
 }
 

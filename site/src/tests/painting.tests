@@ -14,7 +14,7 @@ test "a dab on a marked lobe counts for nothing, and the piping carries on throu
   run(edit kitchen, 25)
   var unpainted = copy kitchen
   kitchen.paint(Coat { stroke: dab(vec2(173, 22)), flavor: :sky })
-  expect in_mm(kitchen.matching.batches) == [(:vanilla, 6581)]
+  expect in_mm(kitchen.painting.batches) == [(:vanilla, 6581)]
   for is_undone in [false, true] {
     if is_undone { kitchen.undo() }
     run(edit kitchen, 1)
@@ -22,7 +22,8 @@ test "a dab on a marked lobe counts for nothing, and the piping carries on throu
     expect kitchen.piping == unpainted.piping and kitchen.bag == unpainted.bag
   }
 
-  expect kitchen.design == unpainted.design and kitchen.matching.batches.is_empty()
+  expect kitchen.design == unpainted.design
+  expect kitchen.painting.coats.is_empty() and kitchen.painting.batches.is_empty()
 }
 
 test "paint outlasts a new nozzle but not a new cookie, and Undo takes each step back in turn" {
@@ -32,17 +33,17 @@ test "paint outlasts a new nozzle but not a new cookie, and Undo takes each step
   await_bead(edit kitchen)
   kitchen.paint(left_of(300, :cherry))
   kitchen.paint(left_of(300, :rose))
-  expect in_mm(kitchen.matching.batches) == [(:rose, 5879)]
+  expect in_mm(kitchen.painting.batches) == [(:rose, 5879)]
 
   kitchen.fit(:fine)
-  expect kitchen.matching.batches.is_empty()
+  expect kitchen.painting.batches.is_empty()
   await_bead(edit kitchen)
-  expect in_mm(kitchen.matching.batches) == [(:rose, 7564)]
+  expect in_mm(kitchen.painting.batches) == [(:rose, 7564)]
 
   kitchen.undo()
   kitchen.undo()
   await_bead(edit kitchen)
-  expect in_mm(kitchen.matching.batches) == [(:cherry, 5879)]
+  expect in_mm(kitchen.painting.batches) == [(:cherry, 5879)]
 
   match each(0..3) {
     0 => kitchen.bake(:butterfly)
@@ -51,11 +52,11 @@ test "paint outlasts a new nozzle but not a new cookie, and Undo takes each step
   }
 
   await_bead(edit kitchen)
-  expect kitchen.design.painting.is_empty() and kitchen.matching.batches.is_empty()
+  expect kitchen.painting.coats.is_empty() and kitchen.painting.batches.is_empty()
   kitchen.undo()
   expect kitchen.piping.stage == :tracing
   await_bead(edit kitchen)
-  expect in_mm(kitchen.matching.batches) == [(:cherry, 5879)]
+  expect in_mm(kitchen.painting.batches) == [(:cherry, 5879)]
 }
 
 test "painting ends the tour, which would sweep the paint away" {

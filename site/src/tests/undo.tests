@@ -20,7 +20,7 @@ test "Undo keeps 1,000 steps" {
 
   // With no step left, it does nothing.
   kitchen.undo()
-  expect steps == 1000 and kitchen.design.painting.size == 1
+  expect steps == 1000 and kitchen.painting.coats.size == 1
 }
 
 // ## On the page

@@ -11,7 +11,7 @@ import ./chalk { Dash }
 
 const pixels_per_mm = 2
 
-pub fn dashes_of(coats: [Frozen<Coat>]) -> gpu.Buffer<Dash> {
+pub fn dashes_of(coats: [Coat]) -> gpu.Buffer<Dash> {
   gpu.Buffer.of(coats.flat_map(coat => dashes(coat)))
 }
 

@@ -62,7 +62,7 @@ h2 { font-size: 1rem; }
 .swatches button:active { scale: 0.95; }
 .swatches [aria-pressed="true"] { box-shadow: 0 0 0 2px #fffaf2, 0 0 0 4px #3d2a24; }
 
-.dab {
+.swatch {
   display: block;
   width: 100%;
   aspect-ratio: 1;
@@ -86,7 +86,7 @@ h2 { font-size: 1rem; }
 }
 
 .queue li { flex: none; display: flex; align-items: center; gap: 0.25rem; margin: 0; font-variant-numeric: tabular-nums; }
-.queue .dab, .totals .dab { flex: none; width: 1rem; }
+.queue .swatch, .totals .swatch { flex: none; width: 1rem; }
 
 .match { display: flex; flex-wrap: wrap; align-items: center; gap: 0.2rem; }
 .match strong { flex: 1; white-space: nowrap; }

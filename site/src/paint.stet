@@ -27,7 +27,7 @@ pub fn Coat.edges_along(self, line: Bead) -> List<Int> {
   edges
 }
 
-// Halves a part of the bead until each piece is wholly in a link or clear of them all, and visits
+// Halves a part of the bead until each part is wholly in a link or clear of them all, and visits
 // those in order. No tick is farther from a part's middle than it is along the bead, so a link
 // that's beyond that reach is dropped.
 fn visit_parts(line: Bead, from: Int, to: Int, links: [Link], visit: fn(Int, Bool)) {

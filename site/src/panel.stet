@@ -81,7 +81,7 @@ view ColorControls() {
             aria-pressed={state.paint_flavor == flavor}
             on.click={state.pick_paint(flavor)}
           >
-            <Dab flavor={flavor}/>
+            <Swatch flavor={flavor}/>
           </button>
         } else {
           <button
@@ -89,7 +89,7 @@ view ColorControls() {
             aria-label="Load {flavor.label}"
             on.click={state.load(Batch { flavor, length: @centimeters * ticks_per_cm })}
           >
-            <Dab flavor={flavor}/>
+            <Swatch flavor={flavor}/>
           </button>
         }
       }
@@ -103,7 +103,7 @@ view ColorControls() {
       waiting = state.world.bag.waiting()
       for i, batch in waiting[..min(waiting.size, most_listed)] key state.world.bag.finished + i {
         <li>
-          <Dab flavor={batch.flavor}/>
+          <Swatch flavor={batch.flavor}/>
           <span class="sr-only">"{batch.flavor.label} "</span>
           "{batch.length.ceil_div(ticks_per_cm)} cm"
         </li>
@@ -149,7 +149,7 @@ view MatchControls() {
     style.min-height="{F64(@color_count.ceil_div(2)) * 1.25}rem"
   >
     for total in listing.totals(state.world.painting.batches) key total.flavor {
-      <li><Dab flavor={total.flavor}/>{listing.label(total)}</li>
+      <li><Swatch flavor={total.flavor}/>{listing.label(total)}</li>
     }
     if state.world.painting.coats.is_empty() {
       <li class="muted hint">"Paint the cookie to work out its batches."</li>
@@ -229,9 +229,9 @@ fn save_svg() {
   Files.download(Files.from_bytes("bead.svg", "image/svg+xml", drawing))
 }
 
-view Dab(flavor: Flavor) {
+view Swatch(flavor: Flavor) {
   <span
-    class="dab"
+    class="swatch"
     style.background-color="rgb({flavor.hex >> 16} {(flavor.hex >> 8) & 255} {flavor.hex & 255})"
   ></span>
 }

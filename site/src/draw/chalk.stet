@@ -1,4 +1,5 @@
-// Lines and dots that are drawn over the cookie: the plan as it takes shape, and the signs.
+// Lines and dots: the plan as it takes shape, the signs, and the preview of a stroke that's being
+// drawn. The coats of paint are drawn with these dashes too, by paint_view.stet.
 import gpu
 import graphics { RenderPass }
 import shading { Quad, Rgb, Vec2, smoothstep, srgb, vec2, white }
@@ -6,6 +7,7 @@ import ../plan/curve { around, distance_to_segment }
 import ../plan/dough { Stroke }
 import ../plan/plan { Plan }
 import ../rules/bag { Flavor }
+import ./cookie { cocoa }
 import ./light { coverage }
 
 const lobe_colors = [
@@ -13,7 +15,6 @@ const lobe_colors = [
   srgb(0x8ff0ff), srgb(0xe016a0), srgb(0x152a66), srgb(0xb6ff8a), srgb(0xffd0ec),
 ]
 
-const cocoa = srgb(0x4a210c)
 const raw_dough = srgb(0xffe2ad)
 const warning = srgb(0xd01f36)
 

@@ -11,7 +11,7 @@ import ./light { coverage, shadow_slant }
 const side_width = 1.6
 const crumb = srgb(0xd59c58)
 const crust = srgb(0xa25e27)
-const cocoa = srgb(0x4a210c)
+pub const cocoa = srgb(0x4a210c)
 const sugar = srgb(0xfff8ee)
 
 pub data Sample { depth: F32, stranded: F32 }

@@ -1,4 +1,4 @@
-// The glossy bead. Each piece of it draws the wedge between its two knots, so the pieces meet
+// The glossy bead. Each section of it draws the wedge between its two knots, so the sections meet
 // without a seam, and no pixel is shaded twice.
 import graphics { Fragment }
 import shading {
@@ -10,11 +10,11 @@ import ./light { coverage, shadow_slant }
 
 const shade = rgb(0.09, 0.025, 0.005)
 
-pub data Piece { from: Knot, to: Knot }
+pub data Section { from: Knot, to: Knot }
 
-// `piped` and `glint` are distances along the bead. A star tip leaves ridges. `girth` is the
-// share of the bead's thickness that's drawn.
-pub data Finish {
+// How the bead looks on this frame. `piped` and `glint` are distances along the bead. A star tip
+// leaves ridges. `girth` is the share of the bead's thickness that's drawn.
+pub data Appearance {
   piped: F32,
   glint: F32,
   is_ridged: Bool,
@@ -25,34 +25,37 @@ pub data Finish {
 
 // A pixel's own position is rounded differently in each quad, which would leave pinholes between
 // them.
-fn Finish.place_of(self, pixel: Fragment) -> Vec2 {
+fn Appearance.place_of(self, pixel: Fragment) -> Vec2 {
   @top_left + vec2(pixel.x, pixel.y) * @pixel_size
 }
 
 // Where a pixel is in relation to the bead. `offset` is from its center line.
 data Spot { offset: Vec2, heading: Vec2, radius: F32, distance: F32 }
 
-pub fn pieces_of(whole: Bead) -> List<Piece> {
-  // There's one piece for each step of the line, from its knot to the next.
+pub fn sections_of(whole: Bead) -> List<Section> {
+  // There's one section for each step of the line, from its knot to the next.
   claim result.size == whole.knots.size - 1
   claim every i in 0..result.size {
     identical(result[i].from, whole.knots[i]) and identical(result[i].to, whole.knots[i + 1])
   }
 
-  List.filled_by(whole.knots.size - 1, i => Piece { from: whole.knots[i], to: whole.knots[i + 1] })
+  List.filled_by(whole.knots.size - 1, i => Section {
+    from: whole.knots[i],
+    to: whole.knots[i + 1],
+  })
 }
 
-// This has room for the shadow too. A piece that hasn't been piped has no area.
-pub fn Piece.quad(self, finish: Finish) -> Quad {
+// This has room for the shadow too. A section that hasn't been piped has no area.
+pub fn Section.quad(self, appearance: Appearance) -> Quad {
   Quad.stroke(
     @from.place,
     @to.place,
-    if @from.distance < finish.piped { @from.radius * 2 } else { 0 },
+    if @from.distance < appearance.piped { @from.radius * 2 } else { 0 },
   )
 }
 
-// The first piece and the one at the nozzle also draw what's beyond them, which rounds the ends.
-fn Piece.spot_at(self, place: Vec2, piped: F32, girth: F32) -> Spot? {
+// The first section and the one at the nozzle also draw what's beyond them, which rounds the ends.
+fn Section.spot_at(self, place: Vec2, piped: F32, girth: F32) -> Spot? {
   past_start = (place - @from.place).dot(@from.heading)
   past_end = (place - @to.place).dot(@to.heading)
   if (past_start < 0 and @from.distance > 0) or (past_end >= 0 and @to.distance < piped) {
@@ -71,26 +74,29 @@ fn Piece.spot_at(self, place: Vec2, piped: F32, girth: F32) -> Spot? {
   }
 }
 
-pub fn Piece.shadow_at(self, pixel: Fragment, finish: Finish) -> Rgba? {
-  spot =
-    try @spot_at(finish.place_of(pixel) - shadow_slant * finish.girth, finish.piped, finish.girth)
+pub fn Section.shadow_at(self, pixel: Fragment, appearance: Appearance) -> Rgba? {
+  spot = try @spot_at(
+    appearance.place_of(pixel) - shadow_slant * appearance.girth,
+    appearance.piped,
+    appearance.girth,
+  )
   shade.with_alpha(0.8 * smoothstep(1.4, 0.8, spot.offset.length() / spot.radius))
 }
 
-pub fn Piece.color_at(self, pixel: Fragment, colors: [Band], finish: Finish) -> Rgba? {
-  spot = try @spot_at(finish.place_of(pixel), finish.piped, finish.girth)
+pub fn Section.color_at(self, pixel: Fragment, colors: [Band], appearance: Appearance) -> Rgba? {
+  spot = try @spot_at(appearance.place_of(pixel), appearance.piped, appearance.girth)
   inside = spot.radius - spot.offset.length()
-  if inside < -finish.pixel_size { return none }
+  if inside < -appearance.pixel_size { return none }
 
-  normal = if finish.is_ridged {
+  normal = if appearance.is_ridged {
     spot.ridged_normal()
   } else {
     light.dome(spot.offset / spot.radius)
   }
 
-  glint = exp(-((spot.distance - finish.glint) / 45).powi(2)) * normal.z.powi(3)
+  glint = exp(-((spot.distance - appearance.glint) / 45).powi(2)) * normal.z.powi(3)
   color = glossy(bands.find(colors, spot.distance).color, normal) + white * (glint * 0.7)
-  color.with_alpha(coverage(inside, finish.pixel_size))
+  color.with_alpha(coverage(inside, appearance.pixel_size))
 }
 
 // The ridges twist round the bead, like the strands of a rope.
@@ -113,10 +119,10 @@ pub fn glossy(color: Rgb, normal: Vec3) -> Rgb {
   body + color.mix(white, 0.3) * (bounce * 0.16) + white * highlight
 }
 
-pub fn Piece.guide_quad(self) -> Quad { Quad.stroke(@from.place, @to.place, 1) }
+pub fn Section.guide_quad(self) -> Quad { Quad.stroke(@from.place, @to.place, 1) }
 
 // The route ahead is scored lightly into the cookie.
-pub fn Piece.guide_at(self, pixel: Fragment, finish: Finish) -> Rgba? {
-  spot = try @spot_at(finish.place_of(pixel), @to.distance + 1, 1)
-  shade.with_alpha(0.42 * coverage(0.2 - spot.offset.length(), finish.pixel_size))
+pub fn Section.guide_at(self, pixel: Fragment, appearance: Appearance) -> Rgba? {
+  spot = try @spot_at(appearance.place_of(pixel), @to.distance + 1, 1)
+  shade.with_alpha(0.42 * coverage(0.2 - spot.offset.length(), appearance.pixel_size))
 }

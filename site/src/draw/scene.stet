@@ -12,7 +12,7 @@ import ../sketch { Sketch }
 import ./bands
 import ./chalk { Dash }
 import ./cookie
-import ./icing { Finish, Piece }
+import ./icing { Appearance, Section }
 import ./paint_view
 import ./piping_bag
 import ./plan_view { PlanView }
@@ -29,7 +29,7 @@ pub type Scene {
   cookie_number: Int,
   dough: Grid<cookie.Sample>,
   plan: PlanView,
-  pieces: gpu.Buffer<Piece>? = none,
+  sections: gpu.Buffer<Section>? = none,
   painting_number: Int,
   paint: gpu.Buffer<Dash>,
 }
@@ -52,8 +52,8 @@ pub fn Scene.catch_up(edit self, kitchen: Kitchen) {
       (kitchen.painting.number, paint_view.dashes_of(kitchen.painting.coats))
   }
 
-  if @pieces is none and kitchen.piping.bead is some(ready) {
-    @pieces = gpu.Buffer.of(icing.pieces_of(ready))
+  if @sections is none and kitchen.piping.bead is some(ready) {
+    @sections = gpu.Buffer.of(icing.sections_of(ready))
   }
 }
 
@@ -100,10 +100,11 @@ fn Scene.draw_bead(
   girth: F32,
   pixel_size: F32,
 ) {
-  pieces = @pieces else return
+  sections = @sections else return
 
-  // Stopping a tick short keeps the nozzle within the last piece, however the lengths were rounded.
-  finish = Finish {
+  // Stopping a tick short keeps the nozzle within the last section, however the lengths were
+  // rounded.
+  appearance = Appearance {
     piped: to_mm(kitchen.bag.piped - 1),
     glint: glint(kitchen.piping),
     is_ridged,
@@ -114,22 +115,22 @@ fn Scene.draw_bead(
 
   colors = gpu.Buffer.of(bands.on_cookie(kitchen.bag))
   pass.draw_quads(
-    pieces,
+    sections,
     :alpha,
-    piece => piece.guide_quad(),
-    (pixel, piece) => piece.guide_at(pixel, finish),
+    section => section.guide_quad(),
+    (pixel, section) => section.guide_at(pixel, appearance),
   )
   pass.draw_quads(
-    pieces,
+    sections,
     :alpha,
-    piece => piece.quad(finish),
-    (pixel, piece) => piece.shadow_at(pixel, finish),
+    section => section.quad(appearance),
+    (pixel, section) => section.shadow_at(pixel, appearance),
   )
   pass.draw_quads(
-    pieces,
+    sections,
     :alpha,
-    piece => piece.quad(finish),
-    (pixel, piece) => piece.color_at(pixel, colors.items(), finish),
+    section => section.quad(appearance),
+    (pixel, section) => section.color_at(pixel, colors.items(), appearance),
   )
 }
 

@@ -49,7 +49,7 @@ pub fn rolled_out(strokes: [Stroke]) -> Field {
   dough
 }
 
-// One straight piece of a rope.
+// One straight length of a rope.
 pub data Link { from: Vec2, to: Vec2, from_radius: F32, to_radius: F32 }
 
 pub fn Stroke.links(self) -> List<Link> {

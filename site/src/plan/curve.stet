@@ -47,8 +47,9 @@ pub fn nearest_index(places: [Vec2], spot: Vec2) -> Int? {
 
 // Visits each place where the loop crosses a level line, with 1 if it's going down, or else -1.
 pub fn visit_crossings(places: [Vec2], y: F32, visit: fn(F32, Int)) {
-  for i, from in places {
-    to = around(places, i + 1)
+  // This runs for every row on each frame of a drag, so it does without `around` and its division.
+  for i, to in places {
+    from = places[(if i == 0 { places.size } else { i }) - 1]
     if (from.y <= y) == (to.y <= y) { continue }
     visit(mix(from.x, to.x, (y - from.y) / (to.y - from.y)), if to.y > from.y { 1 } else { -1 })
   }
